@@ -1,0 +1,49 @@
+// The algebra behind `two_changes_are_caught`.
+part of checksum
+
+proof fn changes_cancel(weights: Weights, a: Digits, b: Digits, i: Int, j: Int) {
+  require 0 <= i < j < 9
+  require weighted_sum(weights, a) % base == 0 and weighted_sum(weights, b) % base == 0
+  require every at in 0..9 { at == i or at == j or a[at] == b[at] }
+
+  claim (weights[i] * (a[i] - b[i]) + weights[j] * (a[j] - b[j])) % base == 0
+
+  prove weighted_sum(weights, a) - weighted_sum(weights, b)
+      == weights[i] * (a[i] - b[i]) + weights[j] * (a[j] - b[j]) by {
+    cases i
+    cases j
+  }
+}
+
+proof fn weights_are_independent(i: Int, j: Int) {
+  require 0 <= i < j < 9
+
+  claim (first_weights[i] * second_weights[j] - first_weights[j] * second_weights[i]) % base
+      != 0 by {
+    cases i
+    cases j
+  }
+}
+
+// Cramer's rule, for two equations modulo 31 in the unknowns x and y.
+proof fn only_zero_solves(p: Int, q: Int, r: Int, s: Int, x: Int, y: Int) {
+  require -base < x < base and -base < y < base
+  require (p * x + q * y) % base == 0 and (r * x + s * y) % base == 0
+  require (p * s - q * r) % base != 0
+
+  claim x == 0 and y == 0
+
+  spec m = (p * x + q * y) / base
+  spec n = (r * x + s * y) / base
+  prove p * x + q * y == base * m and r * x + s * y == base * n
+  prove (p * s - q * r) * x == base * (s * m - q * n)
+  prove (p * s - q * r) * y == base * (p * n - r * m)
+  base_is_prime(p * s - q * r, x, s * m - q * n)
+  base_is_prime(p * s - q * r, y, p * n - r * m)
+}
+
+proof fn base_is_prime(factor: Int, x: Int, quotient: Int) {
+  require -base < x < base and factor % base != 0 and factor * x == base * quotient
+
+  claim x == 0 by { cases x }
+}
