@@ -1,0 +1,128 @@
+// Writes an order as a code, and reads it back. A code has three characters for the date, one for
+// the warehouse, three for the sequence number and two check characters.
+import arrays
+import time { Date }
+import ./alphabet { Digit, base, character_of, digit_of }
+import ./checksum { Digits }
+
+pub const code_size = 9
+pub const first_date = Date { year: 2020, month: 1, day: 1 }
+pub const last_date = Date { year: 2101, month: 7, day: 25 }
+
+// Nine characters as they were written or heard. They may fail the check, or be outside the
+// alphabet.
+pub type Code = [u8; code_size]
+pub type Position = Int where 0 <= it < code_size
+
+type ThreeDigits = Int where 0 <= it < base * base * base
+pub type Warehouse = Int where 0 <= it <= 30, "must be from 0 to 30"
+pub type Sequence = Int where 0 <= it <= 29_790, "must be from 0 to 29790"
+
+pub data Order { date: Date, warehouse: Warehouse, sequence: Sequence } where can_hold(date)
+
+pub fn can_hold(date: Date) -> Bool {
+  not date.is_before(first_date) and not date.is_after(last_date)
+}
+
+pub fn encode(order: Order) -> Code {
+  claim decode(result) == order
+
+  [a, b, c] = split(order.date.day_number() - first_date.day_number())
+  [d, e, f] = split(order.sequence)
+  characters_of(checksum.with_checks([a, b, c, order.warehouse, d, e, f]))
+}
+
+// Returns none if the code fails the check.
+pub fn decode(code: Code) -> Order? {
+  claim (result is not none) == passes_check(code)
+
+  digits = try digits_of(code)
+  if not checksum.is_correct(digits) { return none }
+
+  [a, b, c, warehouse, d, e, f, _, _] = digits
+  date = Date.from_day_number(first_date.day_number() + join(a, b, c))
+  Order { date, warehouse, sequence: join(d, e, f) }
+}
+
+pub fn passes_check(code: Code) -> Bool {
+  digits_of(code) is some(digits) and checksum.is_correct(digits)
+}
+
+pub proof fn wrong_character_fails(issued: Code, heard: Code, wrong: Position) {
+  require passes_check(issued)
+  require heard[wrong] != issued[wrong]
+  require every at in 0..code_size { at == wrong or heard[at] == issued[at] }
+
+  claim not passes_check(heard)
+
+  if passes_check(heard) and digits_of(issued) is some(a) and digits_of(heard) is some(b) {
+    checksum.two_changes_are_caught(a, b, 0, max(wrong, 1))
+  }
+}
+
+pub proof fn two_wrong_characters_fail(
+  issued: Code,
+  heard: Code,
+  first: Position,
+  second: Position,
+) {
+  require passes_check(issued)
+  require first < second and heard[first] != issued[first]
+  require every at in 0..code_size { at == first or at == second or heard[at] == issued[at] }
+
+  claim not passes_check(heard)
+
+  if passes_check(heard) and digits_of(issued) is some(a) and digits_of(heard) is some(b) {
+    checksum.two_changes_are_caught(a, b, first, second)
+  }
+}
+
+pub proof fn swap_fails(issued: Code, heard: Code, left: Position) {
+  require passes_check(issued)
+  require left + 1 < code_size and issued[left] != issued[left + 1]
+  require heard[left] == issued[left + 1] and heard[left + 1] == issued[left]
+  require every at in 0..code_size { at == left or at == left + 1 or heard[at] == issued[at] }
+
+  claim not passes_check(heard)
+
+  two_wrong_characters_fail(issued, heard, left, left + 1)
+}
+
+// Writes a code in groups of three, as it's shown to people.
+pub fn grouped(code: Code) -> Text {
+  var text = ""
+  for at, character in code {
+    if at == 3 or at == 6 { text.push('-') }
+    text.push_char(Char(character))
+  }
+
+  text
+}
+
+fn split(number: ThreeDigits) -> [Digit; 3] {
+  claim join(result[0], result[1], result[2]) == number
+
+  [number / (base * base), number / base % base, number % base]
+}
+
+fn join(high: Digit, middle: Digit, low: Digit) -> ThreeDigits {
+  (high * base + middle) * base + low
+}
+
+fn characters_of(digits: Digits) -> Code {
+  claim digits_of(result) == digits
+
+  arrays.map(digits, digit => character_of(digit))
+}
+
+fn digits_of(code: Code) -> Digits? {
+  claim if result is some(digits) {
+    every at in 0..code_size { digit_of(code[at]) == digits[at] }
+  } else {
+    any at in 0..code_size { digit_of(code[at]) is none }
+  }
+
+  var digits: Digits = [0; code_size]
+  for at in 0..code_size { digits[at] = try digit_of(code[at]) }
+  digits
+}

@@ -1,0 +1,9 @@
+import time { Date }
+import ./codes { Code }
+
+pub fn code(text: Str) -> Code {
+  [a, b, c, d, e, f, g, h, i] = text.replace("-", "").bytes else panic("not nine characters")
+  [a, b, c, d, e, f, g, h, i]
+}
+
+pub fn date(text: Str) -> Date { Date.parse(text) else panic("not a date") }
