@@ -1,0 +1,52 @@
+// These tests run the real main on a simulated machine.
+import server/scenarios { CommandResult, run_command }
+
+fn with_tool(scene: fn()) { scenarios.run(main, autostart: false, scene) }
+
+fn ordercode(arguments: Str) -> CommandResult { run_command("--today 2027-01-07 {arguments}") }
+
+fn refused(message: Str) -> CommandResult {
+  CommandResult { exit_code: 2, stderr: "ordercode: {message}\n" }
+}
+
+test "issue prints just the code" with scenarios {
+  with_tool(() => {
+    issued = CommandResult { stdout: "2MN-318-TKB\n" }
+    expect ordercode("issue 3 1234") == issued
+    expect run_command("issue 3 1234 --date 2027-01-07 --today 2030-01-01") == issued
+  })
+}
+
+test "issue refuses an impossible order" with scenarios {
+  with_tool(() => {
+    expect ordercode("--warehouses 1-4 issue 5 1") == refused("there is no warehouse 5")
+    expect ordercode("issue 3 1 --date 2027-01-08")
+      == refused("2027-01-08 is after today, 2027-01-07")
+    expect ordercode("--since 2026-01-01 issue 3 1 --date 2025-12-31")
+      == refused("2025-12-31 is before the earliest possible date, 2026-01-01")
+    expect ordercode("--since 2010-01-01 issue 3 1 --date 2019-12-31")
+      == refused("a code's date must be from 2020-01-01 to 2101-07-25")
+    expect ordercode("issue 31 1").stderr.contains("must be from 0 to 30")
+    expect ordercode("issue 3 29791").stderr.contains("must be from 0 to 29790")
+  })
+}
+
+test "a store that makes no sense is refused" with scenarios {
+  with_tool(() => {
+    expect ordercode("--warehouses 4-1 issue 3 1")
+      == refused("--warehouses must list numbers from 0 to 30, as in 1-4,7")
+    expect ordercode("--since 2027-01-08 issue 3 1")
+      == refused("--since is after today, 2027-01-07")
+  })
+}
+
+test "today is the local date" with scenarios {
+  with_tool(() => {
+    // These zones are 24 hours apart, so one of them is always on another date than UTC.
+    for (rule, offset) in [("EAST-12", 12h), ("WEST+12", -12h)] {
+      today = time.date(Clock.now() + offset)
+      code = codes.encode(Order { date: today, warehouse: 3, sequence: 1 })
+      expect run_command("TZ={rule} issue 3 1").stdout == "{codes.grouped(code)}\n"
+    }
+  })
+}
