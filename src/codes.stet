@@ -48,6 +48,21 @@ pub fn passes_check(code: Code) -> Bool {
   digits_of(code) is some(digits) and checksum.is_correct(digits)
 }
 
+pub proof fn order_has_one_code(one: Code, other: Code, order: Order) {
+  require decode(one) == order and decode(other) == order
+
+  claim one == other
+
+  if digits_of(one) is some(a) and digits_of(other) is some(b) {
+    prove join(a[0], a[1], a[2]) == join(b[0], b[1], b[2])
+    prove a[0] == b[0] and a[1] == b[1] and a[2] == b[2]
+    prove a[3] == b[3] and a[4] == b[4] and a[5] == b[5] and a[6] == b[6]
+    checksum.two_changes_are_caught(a, b, 7, 8)
+    prove every at in 0..code_size { a[at] == b[at] }
+    prove every at in 0..code_size { one[at] == other[at] }
+  }
+}
+
 pub proof fn wrong_character_fails(issued: Code, heard: Code, wrong: Position) {
   require passes_check(issued)
   require heard[wrong] != issued[wrong]

@@ -6,7 +6,9 @@ import time { Date }
 import zone
 import ./codes { Order, Sequence, Warehouse }
 import ./reports
+import ./speech
 import ./stores { Store }
+import ./verdicts
 
 // Issues and explains order codes, and guesses the original of one that was misheard.
 data Options {
@@ -18,6 +20,9 @@ data Options {
 
 type Command =
   | issue(warehouse: Warehouse, sequence: Sequence, Issue)  // print an order's code
+  | explain(code: Words)  // decode or repair a code, written or spoken
+
+type Words = List<Text> where it.size > 0
 
 data Issue {
   date: Date?,  // the order's date, if it isn't today
@@ -36,6 +41,7 @@ Issue is cli.Cli { date as "--date DATE" }
 type Refusal { message: Text }
 
 const exit_ok: u8 = 0
+const exit_bad_code: u8 = 1
 const exit_refused: u8 = 2
 
 fn main() -> u8 {
@@ -50,6 +56,7 @@ fn run(options: Options) -> u8 {
   match options.command {
     :issue(warehouse, sequence, Issue { date }) =>
       issue(store, date else store.today, warehouse, sequence)
+    :explain(words) => explain(store, words.join(" "))
   }
 }
 
@@ -79,4 +86,14 @@ fn issue(store: Store, date: Date, warehouse: Warehouse, sequence: Sequence) -> 
 
   Console.print(codes.grouped(codes.encode(order)))
   exit_ok
+}
+
+fn explain(store: Store, said: Str) -> u8 {
+  heard = speech.hear(said) catch unclear {
+    fail Refusal { message: reports.describe_unclear(unclear) }
+  }
+
+  verdict = verdicts.judge(heard, store)
+  for line in reports.describe(heard, verdict, store) { Console.print(line) }
+  if verdict is :valid(_) { exit_ok } else { exit_bad_code }
 }

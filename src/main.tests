@@ -50,3 +50,42 @@ test "today is the local date" with scenarios {
     }
   })
 }
+
+fn printed(exit_code: Int, lines: Str) -> CommandResult {
+  CommandResult { exit_code, stdout: "{lines}\n" }
+}
+
+test "explain decodes a valid code" with scenarios {
+  with_tool(() => {
+    valid = printed(0, """
+      VALID 2MN-318-TKB: date 2027-01-07, warehouse 3, sequence 1234
+      """)
+    expect ordercode("explain 2mn 318 tkb") == valid
+  })
+}
+
+test "a code that passes the check is still invalid if its order is impossible" with scenarios {
+  with_tool(() => {
+    expect ordercode("--warehouses 1,2 explain 2MN-318-TKB") == printed(1, """
+      INVALID 2MN-318-TKB: passes the check, but there is no warehouse 3
+      Ask for the whole code again.
+      """)
+  })
+}
+
+test "a code that's beyond repair gets no guess" with scenarios {
+  with_tool(() => {
+    expect ordercode("explain ZZZ-ZZZ-ZZZ") == printed(1, """
+      INVALID ZZZ-ZZZ-ZZZ: fails the check
+      Ask for the whole code again.
+      """)
+  })
+}
+
+test "explain says why it can't make out a code" with scenarios {
+  with_tool(() => {
+    expect ordercode("explain 2MN-318") == refused(`a code has 9 characters, but "2MN318" has 6`)
+    expect ordercode("explain 2MN/318/TKB") == refused("'/' can't be part of a code")
+    expect not ordercode("explain '\u{1b}[2J'").stderr.contains("\u{1b}")
+  })
+}
