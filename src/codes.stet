@@ -6,6 +6,7 @@ import ./alphabet { Digit, base, character_of, digit_of }
 import ./checksum { Digits }
 
 pub const code_size = 9
+pub const group_size = 3
 pub const first_date = Date { year: 2020, month: 1, day: 1 }
 pub const last_date = Date { year: 2101, month: 7, day: 25 }
 
@@ -107,7 +108,7 @@ pub proof fn swap_fails(issued: Code, heard: Code, left: Position) {
 pub fn grouped(code: Code) -> Text {
   var text = ""
   for at, character in code {
-    if at == 3 or at == 6 { text.push('-') }
+    if at > 0 and at % group_size == 0 { text.push('-') }
     text.push_char(Char(character))
   }
 

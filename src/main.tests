@@ -59,8 +59,10 @@ test "explain decodes a valid code" with scenarios {
   with_tool(() => {
     valid = printed(0, """
       VALID 2MN-318-TKB: date 2027-01-07, warehouse 3, sequence 1234
+      Say: two Mike November, three one eight, Tango Kilo Bravo
       """)
     expect ordercode("explain 2mn 318 tkb") == valid
+    expect ordercode("explain two em N as in Nancy, three eighteen, TK B as in boy") == valid
   })
 }
 
@@ -86,6 +88,8 @@ test "explain says why it can't make out a code" with scenarios {
   with_tool(() => {
     expect ordercode("explain 2MN-318") == refused(`a code has 9 characters, but "2MN318" has 6`)
     expect ordercode("explain 2MN/318/TKB") == refused("'/' can't be part of a code")
+    expect ordercode("explain 2MN 318 TKB as in dog")
+      == refused(`"B as in DOG" doesn't match, so ask which was meant`)
     expect not ordercode("explain '\u{1b}[2J'").stderr.contains("\u{1b}")
   })
 }

@@ -1,19 +1,134 @@
 // Turns what a customer said, as the agent typed it, into the nine characters of a code.
 import ./codes { Code, code_size }
+import ./vocabulary
 
 // Stands for a character that the agent didn't catch.
 pub const missed: u8 = '?'
 
-pub type Unclear = bad_character(Char) | wrong_size(heard: Text)
+pub type Unclear =
+  | bad_character(Char)
+  | unknown_word(Text)
+  | nothing_to_repeat   // "Double" or "triple" isn't followed by one character.
+  | incomplete_example  // "As in" has nothing before it, or nothing after it.
+  | conflicting_example(character: u8, example: Text)
+  | wrong_size(heard: Text)
 
 pub fn hear(said: Str) -> Code {
-  heard = words_of(said).join("")
+  words = words_of(said)
+
+  // A written code may have a group that spells a word, such as TEN or BEE. It can't be mistaken
+  // for speech, which takes more than nine letters to give nine characters.
+  written = words.join("")
+  heard = if written.size == code_size { written } else { transcribe(words) }
   if heard.size != code_size { fail Unclear.wrong_size(heard) }
 
   var code: Code = [0; code_size]
   for at in 0..code_size { code[at] = zero_for_oh(heard[at]) }
   code
 }
+
+// Returns the words with which to read a code back to the customer.
+pub fn say(code: Code) -> Text {
+  code.chunks(codes.group_size)
+    .map(group => group.map(character => vocabulary.word_for(character)).join(" "))
+    .join(", ")
+}
+
+fn transcribe(words: [Text]) -> Text {
+  var listener = Listener { words }
+  while not listener.words.is_empty() { listener.hear_phrase() }
+  listener.heard
+}
+
+// Holds the words that remain, and the characters that the earlier ones stood for.
+type Listener { words: [Text], heard: Text = "" }
+
+fn Listener.hear_phrase(edit self) {
+  if @accept(["DASH"]) or @accept(["HYPHEN"]) { return }
+
+  if @accept(["AS", "IN"]) or @accept(["FOR"]) or @accept(["LIKE"]) {
+    @hear_example()
+  } else if @next_character() is some(character) {
+    @heard.push_char(Char(character))
+  } else if @accept(["DOUBLE"]) {
+    @hear_repeated(2)
+  } else if @accept(["TRIPLE"]) or @accept(["TREBLE"]) {
+    @hear_repeated(3)
+  } else if @next_number() is some(number) {
+    @heard.add_int(number)
+  } else {
+    @hear_written_group()
+  }
+}
+
+// An example only confirms the character before it. If they disagree, choosing one would be a guess
+// that could end up labeled as valid.
+fn Listener.hear_example(edit self) {
+  character = @heard.bytes.last() else fail Unclear.incomplete_example
+  example = @words.first() else fail Unclear.incomplete_example
+  named = @next_character() else @next_word()[0]
+  if example[0] != character and zero_for_oh(named) != zero_for_oh(character) {
+    fail Unclear.conflicting_example(character, example)
+  }
+}
+
+fn Listener.hear_repeated(edit self, times: Int) {
+  character = @next_character() else fail Unclear.nothing_to_repeat
+  for _ in 0..times { @heard.push_char(Char(character)) }
+}
+
+// A run of letters that's longer than a group is more likely a mistyped word than part of a code.
+fn Listener.hear_written_group(edit self) {
+  word = @next_word()
+  if word.size > codes.group_size and word.bytes.all(byte => byte.is_letter()) {
+    fail Unclear.unknown_word(word)
+  }
+
+  @heard.add(word)
+}
+
+fn Listener.next_character(edit self) -> u8? {
+  if @accept(["DOUBLE", "U"]) or @accept(["DOUBLE", "YOU"]) { return 'W' }
+  if @accept(["X", "RAY"]) { return 'X' }
+
+  word = try @words.first()
+  character = if word.size == 1 { word[0] } else { try vocabulary.character_named(word) }
+  @skip(1)
+  character
+}
+
+// Takes a number from "ten" to "ninety nine".
+fn Listener.next_number(edit self) -> Int? {
+  number = try vocabulary.number_named(try @words.first())
+  @skip(1)
+  if number >= 20
+      and @words.first() is some(word)
+      and vocabulary.character_named(word) is some(unit)
+      and unit is '1'..='9' {
+    @skip(1)
+    return number + Int(unit - '0')
+  }
+
+  number
+}
+
+fn Listener.next_word(edit self) -> Text {
+  word = @words[0]
+  @skip(1)
+  word
+}
+
+// Takes these words if they come next.
+fn Listener.accept(edit self, phrase: [Str]) -> Bool {
+  for at, expected in phrase {
+    if at >= @words.size or @words[at] != expected { return false }
+  }
+
+  @skip(phrase.size)
+  true
+}
+
+fn Listener.skip(edit self, count: Size) { @words = @words[count..] }
 
 // "Oh" is an everyday name for zero. I, L, Q and U aren't in the alphabet either, but what they
 // stand for is a guess, so they're left to fail the check.

@@ -1,3 +1,4 @@
+import ./codes { Order }
 import ./helpers { code }
 
 expect hear(each("2MN-318-TKB", "2mn318tkb", " 2mn, 318\ttkb.", "2MN–318\u{a0}TKB"))
@@ -8,3 +9,49 @@ expect hear("") fails :wrong_size("")
 expect hear("2MN-318-TK") fails :wrong_size("2MN318TK")
 expect hear("2MN-318-TKB7") fails :wrong_size("2MN318TKB7")
 expect hear("2MN-318-TKé") fails :bad_character('é')
+
+fn spoken(said: Str) -> Text { transcribe(words_of(said)) }
+
+test "doubles and triples" {
+  expect spoken("double seven, triple B, treble 2") == "77BBB222"
+  expect spoken("double-u double you double double U") == "WWWW"
+  expect spoken(each("7 double", "double 7A", "double triple 7")) fails :nothing_to_repeat
+}
+
+test "examples confirm the character before them" {
+  expect spoken("B as in boy, dee for David, M like Mike") == "BDM"
+  expect spoken("double B as in boy 7") == "BB7"
+  expect spoken("2MN as in Nancy") == "2MN"
+  expect spoken("X as in x-ray, E as in eight, 8 as in eight, 0 as in oh") == "XE80"
+  expect spoken("B as in dog") fails :conflicting_example('B', "DOG")
+  expect spoken("B as in Delta") fails :conflicting_example('B', "DELTA")
+  expect spoken(each("as in boy", "B as in", "B for")) fails :incomplete_example
+}
+
+test "numbers" {
+  expect spoken("ten five, nineteen") == "10519"
+  expect spoken("twenty-three, ninety nine") == "2399"
+  expect spoken("twenty 3, forty zero, fifty B, sixty") == "20340050B60"
+}
+
+test "spoken and written parts mix" {
+  expect hear("2MN dash double oh seven hyphen X-ray 4Z") == code("2MN007X4Z")
+  expect hear("2MN3 one ? tkb") == code("2MN31?TKB")
+  expect hear("2MN 318 TK sevn") fails :unknown_word("SEVN")
+}
+
+test "a written code is never read as words" {
+  written = each("TEN-BEE-KAY", "2MX-RAY-ZED", "2MN DASH EM")
+  expect hear(written) == code(written.replace(" ", ""))
+}
+
+test "a code is heard as it's written and as it's said" (order: Order) {
+  issued = codes.encode(order)
+  expect hear(codes.grouped(issued)) == issued
+  expect hear(say(issued)) == issued
+}
+
+test "no run of words causes a panic" (picks: List<u8>) {
+  words = "double triple as in for dash U x ray twenty one ten ? 2MN boy".words().list()
+  _ = hear(picks.map(pick => words[pick % words.size]).join(" ")) catch _ { return }
+}
