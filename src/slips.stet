@@ -1,0 +1,73 @@
+// The ways that a code gets garbled, and how likely each one is.
+import ./codes { Code, Position, code_size }
+import ./speech
+
+// A chance is out of 10,000. These are estimates and not measurements, so they're only used for
+// ranking, and are never shown.
+const certain = 10_000
+const swap_chance = 50
+
+pub table Likeness | chance: Int {
+  missed           | certain
+  sounds_alike     | 200
+  looks_alike      | 100
+  sounds_similar   | 30
+  unrelated        | 1
+}
+
+// The table of confusable characters. Any two in one group may be taken for each other, and the
+// first row that has them together counts.
+const confusables: [(Likeness, Str); 3] = [
+  (:sounds_alike, "BD BP BV DT PT CZ GJ JK AJ AK MN FS SX A8 H8 59 IY QU Q2 U2 UW"),
+  (:looks_alike, "0DQ 1IL 17 2Z 38 5S 6G 8B CG EF PR UV VW VY"),
+  (:sounds_similar, "BCDEGPTVZ3 AHJK8 FSX LMN 6X IY59 IR 19"),
+]
+
+pub fn likeness(heard: u8, meant: u8) -> Likeness {
+  if heard == speech.missed { return :missed }
+
+  for (kind, groups) in confusables {
+    if groups.words().any(group => group.bytes.has(heard) and group.bytes.has(meant)) {
+      return kind
+    }
+  }
+
+  :unrelated
+}
+
+pub fn is_confusable(heard: u8, meant: u8) -> Bool {
+  heard != meant and likeness(heard, meant) is not :unrelated
+}
+
+pub type Slip = wrong(Position) | swapped(Position, Position) | two_wrong(Position, Position)
+
+// Returns the slip that would turn one code into the other, or none if there's no plausible one.
+// Changing any two places can make any code pass the check, so two wrong characters only count if
+// both are confusable.
+pub fn between(heard: Code, meant: Code) -> Slip? {
+  match differences(heard, meant) {
+    [at] => :wrong(at)
+    [i, j] if j == i + 1 and heard[i] == meant[j] and heard[j] == meant[i] => :swapped(i, j)
+    [i, j] if is_confusable(heard[i], meant[i]) and is_confusable(heard[j], meant[j]) =>
+      :two_wrong(i, j)
+    else => none
+  }
+}
+
+pub fn differences(heard: Code, meant: Code) -> List<Position> {
+  var positions = List<Position>()
+  for at in 0..code_size {
+    if heard[at] != meant[at] { positions.push(at) }
+  }
+
+  positions
+}
+
+// The result is out of `certain` squared, so that it can be the product of two chances.
+pub fn Slip.likelihood(self, heard: Code, meant: Code) -> Int {
+  match self {
+    :wrong(at) => likeness(heard[at], meant[at]).chance * certain
+    :swapped(_, _) => swap_chance * certain
+    :two_wrong(i, j) => likeness(heard[i], meant[i]).chance * likeness(heard[j], meant[j]).chance
+  }
+}
