@@ -1,0 +1,76 @@
+// Finds the codes that a customer may have meant.
+import ./alphabet
+import ./codes { Code, Order, code_size }
+import ./slips { Slip }
+import ./stores { Store }
+
+pub data Guess { code: Code, order: Order, slip: Slip, likelihood: Int }
+
+// The guess passes the check, and its code really names its order, which is a possible one.
+pub spec fn may_be_offered(guess: Guess, store: Store) -> Bool {
+  codes.passes_check(guess.code)
+    and codes.decode(guess.code) == guess.order
+    and stores.is_possible(store, guess.order)
+}
+
+// The likeliest guess comes first. Of two that tie, the newer order does, since callers mostly ask
+// about recent ones.
+pub fn guesses_for(heard: Code, store: Store) -> List<Guess> {
+  claim every guess in result { may_be_offered(guess, store) }
+
+  guesses = passing_codes_near(heard).filter_map(code => guess_of(code, heard, store))
+  guesses.sorted_by(guess => (-guess.likelihood, -guess.order.date.day_number()))
+}
+
+fn guess_of(code: Code, heard: Code, store: Store) -> Guess? {
+  claim if result is some(guess) { may_be_offered(guess, store) }
+
+  order = try codes.decode(code)
+  if store.objection_to(order) is not none { return none }
+
+  slip = try slips.between(heard, code)
+  Guess { code, order, slip, likelihood: slip.likelihood(heard, code) }
+}
+
+// A swap of M and N is also two confusable characters, so a Set removes the repeats.
+fn passing_codes_near(heard: Code) -> List<Code> {
+  near = with_one_replaced(heard) + with_neighbors_swapped(heard) + with_two_confused(heard)
+  Set.of(near.filter(code => codes.passes_check(code))).keys()
+}
+
+fn with_one_replaced(heard: Code) -> List<Code> {
+  var found = List<Code>()
+  for at in 0..code_size {
+    for character in alphabet.characters.bytes { found.push(replaced(heard, at, character)) }
+  }
+
+  found
+}
+
+fn with_neighbors_swapped(heard: Code) -> List<Code> {
+  List.filled_by(
+    code_size - 1,
+    at => replaced(replaced(heard, at, heard[at + 1]), at + 1, heard[at]),
+  )
+}
+
+fn with_two_confused(heard: Code) -> List<Code> {
+  choices = heard.map(
+    character => alphabet.characters.bytes.filter(meant => slips.is_confusable(character, meant))
+  )
+  var found = List<Code>()
+  for i in 0..code_size {
+    for j in i + 1..code_size {
+      for first in choices[i] {
+        for second in choices[j] { found.push(replaced(replaced(heard, i, first), j, second)) }
+      }
+    }
+  }
+
+  found
+}
+
+fn replaced(take code: Code, at: codes.Position, character: u8) -> Code {
+  code[at] = character
+  code
+}

@@ -1,0 +1,97 @@
+import time { Date }
+import ./alphabet { Digit }
+import ./codes { Position, Sequence, Warehouse }
+import ./helpers { code, date }
+
+type Day = Int where 0 <= it <= 29_790
+
+// An order whose date is drawn from the whole range.
+data Sample { day: Day, warehouse: Warehouse, sequence: Sequence }
+
+fn Sample.code(self) -> Code {
+  day = Date.from_day_number(codes.first_date.day_number() + @day)
+  codes.encode(Order { date: day, warehouse: @warehouse, sequence: @sequence })
+}
+
+// Every order is possible here, so no rival guess is ruled out.
+fn widest_store() -> Store {
+  warehouses = stores.parse_warehouses("0-30") else panic("that's a valid list")
+  Store { since: codes.first_date, today: codes.last_date, warehouses }
+}
+
+// The guesses that suppose just one wrong character or one swap.
+fn single_slip_guesses(heard: Code) -> List<Code> {
+  guesses_for(heard, widest_store())
+    .filter(guess => guess.slip is not :two_wrong(_, _))
+    .map(guess => guess.code)
+}
+
+test "a wrong character is repaired, and no other single slip explains it" {
+  issued = code("2MN-318-TKB")
+  var heard = copy issued
+  heard[each(0..9)] = "0123456789ABCDEFGHIJKLMNPQRSTUVWXYZ?"[each(0..36)]
+  if heard != issued { expect single_slip_guesses(heard) == [issued] }
+}
+
+test "the same holds for any order" (sample: Sample, at: Position, digit: Digit) {
+  var heard = sample.code()
+  heard[at] = alphabet.character_of(digit)
+  if heard != sample.code() { expect single_slip_guesses(heard) == [sample.code()] }
+}
+
+test "a swap is repaired, and no other single slip explains it" (sample: Sample) {
+  for at in 0..8 {
+    var heard = sample.code()
+    heard.swap(at, at + 1)
+    if heard != sample.code() { expect single_slip_guesses(heard) == [sample.code()] }
+  }
+}
+
+test "two missed characters are filled in" (sample: Sample, i: Position, j: Position) {
+  var heard = sample.code()
+  heard[i] = '?'
+  heard[j] = '?'
+  expect guesses_for(heard, widest_store())[0].code == sample.code()
+}
+
+test "an impossible order isn't offered" {
+  heard = code("2MN-318-TKD")
+  store = widest_store()
+  expect guesses_for(heard, store)[0].code == code("2MN-318-TKB")
+  for narrower in [
+    Store { ..store, today: date("2027-01-06") },
+    Store { ..store, since: date("2027-01-08") },
+    Store { ..store, warehouses: [2, 4] },
+  ] {
+    expect guesses_for(heard, narrower).all(guess => guess.code != code("2MN-318-TKB"))
+  }
+}
+
+// Tries every two characters in every two places.
+fn plausible_by_brute_force(heard: Code) -> Set<Code> {
+  var found = Set<Code>()
+  for i in 0..9 {
+    for j in 0..i {
+      var meant = heard
+      for pair in 0..31 * 31 {
+        meant[i] = alphabet.characters[pair / 31]
+        meant[j] = alphabet.characters[pair % 31]
+        if codes.passes_check(meant) and slips.between(heard, meant) is not none {
+          found.add(meant)
+        }
+      }
+    }
+  }
+
+  found
+}
+
+test "every plausible code is offered once, likeliest first" (digits: [Digit; 9]) {
+  set_time_limit(120s)
+  heard = code(digits.map(digit => "{Char(alphabet.character_of(digit))}").join(""))
+  guesses = guesses_for(heard, widest_store())
+  expected = plausible_by_brute_force(heard)
+  expect Set.of(guesses.map(guess => guess.code)) == expected
+  expect guesses.size == expected.size
+  expect guesses.map(guess => guess.likelihood).reversed().is_sorted()
+}
