@@ -93,3 +93,38 @@ test "explain says why it can't make out a code" with scenarios {
     expect not ordercode("explain '\u{1b}[2J'").stderr.contains("\u{1b}")
   })
 }
+
+test "a repair is labeled as a guess, even when it's the only one" with scenarios {
+  with_tool(() => {
+    expect ordercode("explain 2MN-318-TKD") == printed(1, """
+      INVALID 2MN-318-TKD: fails the check
+      GUESS 1. 2MN-318-TKB: date 2027-01-07, warehouse 3, sequence 1234 (if character 9 is B, not D)
+      Ask for the whole code again.
+      """)
+  })
+}
+
+test "a guess says what it supposes" with scenarios {
+  with_tool(() => {
+    for (heard, supposition) in [
+      ("2MN-138-TKB", "if characters 4 and 5 were swapped"),
+      ("2MN-3I8-TKB", "if character 5 is 1, not I"),
+      ("2MN-3?8-TKB", "if character 5 is 1"),
+      ("2NN-318-TKD", "if character 2 is M, not N, and character 9 is B, not D"),
+    ] {
+      expect ordercode("explain '{heard}'").stdout.lines()[1]
+        == "GUESS 1. 2MN-318-TKB: date 2027-01-07, warehouse 3, sequence 1234 ({supposition})"
+    }
+  })
+}
+
+test "the options rule guesses out" with scenarios {
+  with_tool(() => {
+    for options in ["--today 2027-01-06", "--today 2027-01-07 --warehouses 1,2"] {
+      expect run_command("explain 2MN-318-TKD {options}") == printed(1, """
+        INVALID 2MN-318-TKD: fails the check
+        Ask for the whole code again.
+        """)
+    }
+  })
+}

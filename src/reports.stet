@@ -1,21 +1,55 @@
 // The words that the agent reads.
-import ./codes { Code, Order, code_size, grouped }
+import ./codes { Code, Order, Position, code_size, grouped }
+import ./repairs { Guess }
 import ./speech { Unclear }
 import ./stores { Objection, Store }
 import ./verdicts { Verdict }
 
+const ask_again = "Ask for the whole code again."
+
+// Returns the lines to print.
 pub fn describe(heard: Code, verdict: Verdict, store: Store) -> List<Text> {
   match verdict {
     :valid(order) => ["VALID {grouped(heard)}: {describe_order(order)}", "Say: {speech.say(heard)}"]
-    :impossible(order, objection) => [
-      "INVALID {grouped(heard)}: passes the check, but {describe_objection(objection, order, store)}",
-      ask_again,
-    ]
-    :fails_check => ["INVALID {grouped(heard)}: fails the check", ask_again]
+    :impossible(order, objection) => {
+      reason = describe_objection(objection, order, store)
+      ["INVALID {grouped(heard)}: passes the check, but {reason}", ask_again]
+    }
+    :fails_check(guesses) => {
+      heading: List<Text> = ["INVALID {grouped(heard)}: fails the check"]
+      heading + describe_guesses(heard, guesses) + [ask_again]
+    }
   }
 }
 
-const ask_again = "Ask for the whole code again."
+// This is the only place where a repaired code is put into words.
+fn describe_guesses(heard: Code, guesses: [Guess]) -> List<Text> {
+  claim result.size == guesses.size
+  claim every line in result { line.starts_with("GUESS ") }
+
+  var lines = List<Text>()
+  for index, guess in guesses {
+    details = "{describe_order(guess.order)} ({describe_slip(heard, guess)})"
+    lines.push("GUESS {index + 1}. {grouped(guess.code)}: {details}")
+  }
+
+  lines
+}
+
+// People count positions from 1.
+fn describe_slip(heard: Code, guess: Guess) -> Text {
+  match guess.slip {
+    :wrong(at) => "if {describe_change(heard, guess.code, at)}"
+    :swapped(i, j) => "if characters {i + 1} and {j + 1} were swapped"
+    :two_wrong(i, j) =>
+      "if {describe_change(heard, guess.code, i)}, and {describe_change(heard, guess.code, j)}"
+  }
+}
+
+fn describe_change(heard: Code, meant: Code, at: Position) -> Text {
+  change = "character {at + 1} is {Char(meant[at])}"
+  if heard[at] == speech.missed { change } else { "{change}, not {Char(heard[at])}" }
+}
 
 fn describe_order(order: Order) -> Text {
   "date {order.date}, warehouse {order.warehouse}, sequence {order.sequence}"
