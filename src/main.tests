@@ -99,7 +99,7 @@ test "a repair is labeled as a guess, even when it's the only one" with scenario
     expect ordercode("explain 2MN-318-TKD") == printed(1, """
       INVALID 2MN-318-TKD: fails the check
       GUESS 1. 2MN-318-TKB: date 2027-01-07, warehouse 3, sequence 1234 (if character 9 is B, not D)
-      Ask for the whole code again.
+      Ask about character 9: is it B as in Bravo?
       """)
   })
 }
@@ -126,5 +126,18 @@ test "the options rule guesses out" with scenarios {
         Ask for the whole code again.
         """)
     }
+  })
+}
+
+test "guesses are ranked, and the question is about the best one" with scenarios {
+  with_tool(() => {
+    expect ordercode("explain 2MN-318-PKB") == printed(1, """
+      INVALID 2MN-318-PKB: fails the check
+      GUESS 1. 2MN-318-TKB: date 2027-01-07, warehouse 3, sequence 1234 (if character 7 is T, not P)
+      GUESS 2. 2MN-31K-PK3: date 2027-01-07, warehouse 3, sequence 1572 (if character 6 is K, not 8, and character 9 is 3, not B)
+      Ask about character 7: is it T as in Tango?
+      """)
+    expect ordercode("explain 2MN-31A-TKB").stdout.lines().last()
+      == "Ask about character 6: is it the number eight?"
   })
 }

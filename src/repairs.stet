@@ -1,6 +1,6 @@
 // Finds the codes that a customer may have meant.
 import ./alphabet
-import ./codes { Code, Order, code_size }
+import ./codes { Code, Order, Position, code_size }
 import ./slips { Slip }
 import ./stores { Store }
 
@@ -20,6 +20,20 @@ pub fn guesses_for(heard: Code, store: Store) -> List<Guess> {
 
   guesses = passing_codes_near(heard).filter_map(code => guess_of(code, heard, store))
   guesses.sorted_by(guess => (-guess.likelihood, -guess.order.date.day_number()))
+}
+
+// Of the positions that the best guess changes, this picks the one that the guesses doubt most. Any
+// two guesses differ in three places, so no other has the best one's character there, and the
+// answer either singles the best guess out or rules it out.
+pub fn position_to_ask(heard: Code, guesses: [Guess]) -> Position? {
+  claim if result is some(at) { guesses.first() is some(best) and best.code[at] != heard[at] }
+
+  best = try guesses.first()
+  slips.differences(heard, best.code).min_by(at => -doubt_about(at, heard, guesses))
+}
+
+fn doubt_about(at: Position, heard: Code, guesses: [Guess]) -> Int {
+  guesses.filter(guess => guess.code[at] != heard[at]).sum(guess => guess.likelihood)
 }
 
 fn guess_of(code: Code, heard: Code, store: Store) -> Guess? {
@@ -70,7 +84,7 @@ fn with_two_confused(heard: Code) -> List<Code> {
   found
 }
 
-fn replaced(take code: Code, at: codes.Position, character: u8) -> Code {
+fn replaced(take code: Code, at: Position, character: u8) -> Code {
   code[at] = character
   code
 }

@@ -1,3 +1,4 @@
+import arrays
 import time { Date }
 import ./alphabet { Digit }
 import ./codes { Position, Sequence, Warehouse }
@@ -67,6 +68,8 @@ test "an impossible order isn't offered" {
   }
 }
 
+fn code_of(digits: [Digit; 9]) -> Code { arrays.map(digits, digit => alphabet.character_of(digit)) }
+
 // Tries every two characters in every two places.
 fn plausible_by_brute_force(heard: Code) -> Set<Code> {
   var found = Set<Code>()
@@ -88,10 +91,28 @@ fn plausible_by_brute_force(heard: Code) -> Set<Code> {
 
 test "every plausible code is offered once, likeliest first" (digits: [Digit; 9]) {
   set_time_limit(120s)
-  heard = code(digits.map(digit => "{Char(alphabet.character_of(digit))}").join(""))
+  heard = code_of(digits)
   guesses = guesses_for(heard, widest_store())
   expected = plausible_by_brute_force(heard)
   expect Set.of(guesses.map(guess => guess.code)) == expected
   expect guesses.size == expected.size
   expect guesses.map(guess => guess.likelihood).reversed().is_sorted()
+}
+
+test "the question tells the best guess from all the others" (digits: [Digit; 9]) {
+  heard = code_of(digits)
+  guesses = guesses_for(heard, widest_store())
+  if position_to_ask(heard, guesses) is some(at) {
+    expect guesses.count(guess => guess.code[at] == guesses[0].code[at]) == 1
+  } else {
+    expect guesses.is_empty()
+  }
+}
+
+test "the question is about the position that most guesses doubt" {
+  // Every guess changes the missed character, even if the best one changes another too.
+  var heard = code("2MN-318-TK?")
+  heard[1] = alphabet.character_of(each(0..31))
+  guesses = guesses_for(heard, widest_store())
+  if guesses.size > 1 { expect position_to_ask(heard, guesses) == 8 }
 }

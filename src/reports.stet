@@ -4,11 +4,15 @@ import ./repairs { Guess }
 import ./speech { Unclear }
 import ./stores { Objection, Store }
 import ./verdicts { Verdict }
+import ./vocabulary
 
 const ask_again = "Ask for the whole code again."
 
 // Returns the lines to print.
 pub fn describe(heard: Code, verdict: Verdict, store: Store) -> List<Text> {
+  claim result.size > 0
+  claim result[0].starts_with(if verdict is :valid(_) { "VALID " } else { "INVALID " })
+
   match verdict {
     :valid(order) => ["VALID {grouped(heard)}: {describe_order(order)}", "Say: {speech.say(heard)}"]
     :impossible(order, objection) => {
@@ -17,7 +21,7 @@ pub fn describe(heard: Code, verdict: Verdict, store: Store) -> List<Text> {
     }
     :fails_check(guesses) => {
       heading: List<Text> = ["INVALID {grouped(heard)}: fails the check"]
-      heading + describe_guesses(heard, guesses) + [ask_again]
+      heading + describe_guesses(heard, guesses) + [next_question(heard, guesses)]
     }
   }
 }
@@ -49,6 +53,14 @@ fn describe_slip(heard: Code, guess: Guess) -> Text {
 fn describe_change(heard: Code, meant: Code, at: Position) -> Text {
   change = "character {at + 1} is {Char(meant[at])}"
   if heard[at] == speech.missed { change } else { "{change}, not {Char(heard[at])}" }
+}
+
+fn next_question(heard: Code, guesses: [Guess]) -> Text {
+  at = repairs.position_to_ask(heard, guesses) else return ask_again
+  character = guesses[0].code[at]
+  word = vocabulary.word_for(character)
+  name = if character.is_digit() { "the number {word}" } else { "{Char(character)} as in {word}" }
+  "Ask about character {at + 1}: is it {name}?"
 }
 
 fn describe_order(order: Order) -> Text {

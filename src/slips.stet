@@ -55,6 +55,8 @@ pub fn between(heard: Code, meant: Code) -> Slip? {
 }
 
 pub fn differences(heard: Code, meant: Code) -> List<Position> {
+  claim every at in result { heard[at] != meant[at] }
+
   var positions = List<Position>()
   for at in 0..code_size {
     if heard[at] != meant[at] { positions.push(at) }
