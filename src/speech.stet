@@ -15,11 +15,7 @@ pub type Unclear =
 
 pub fn hear(said: Str) -> Code {
   words = words_of(said)
-
-  // A written code may have a group that spells a word, such as TEN or BEE. It can't be mistaken
-  // for speech, which takes more than nine letters to give nine characters.
-  written = words.join("")
-  heard = if written.size == code_size { written } else { transcribe(words) }
+  heard = if is_written(words) { words.join("") } else { transcribe(words) }
   if heard.size != code_size { fail Unclear.wrong_size(heard) }
 
   var code: Code = [0; code_size]
@@ -32,6 +28,19 @@ pub fn say(code: Code) -> Text {
   code.chunks(codes.group_size)
     .map(group => group.map(character => vocabulary.word_for(character)).join(" "))
     .join(", ")
+}
+
+// A written code may have a group that spells a word, such as TEN or BEE. A whole spoken code takes
+// more than nine letters, but part of one may not, as in "2MN 31 five".
+fn is_written(words: [Text]) -> Bool {
+  words.sum(word => word.size) == code_size
+    and not words.any(word => word.size > codes.group_size and is_spoken_word(word))
+}
+
+fn is_spoken_word(word: Str) -> Bool {
+  word is "DOUBLE" | "TRIPLE" | "TREBLE"
+    or vocabulary.character_named(word) is not none
+    or vocabulary.number_named(word) is not none
 }
 
 fn transcribe(words: [Text]) -> Text {

@@ -45,6 +45,12 @@ test "a written code is never read as words" {
   expect hear(written) == code(written.replace(" ", ""))
 }
 
+test "part of a spoken code isn't read as a written one" {
+  expect hear("2MN 31 five") fails :wrong_size("2MN315")
+  expect hear("seven nine") fails :wrong_size("79")
+  expect hear("2M double 7") fails :wrong_size("2M77")
+}
+
 test "a code is heard as it's written and as it's said" (order: Order) {
   issued = codes.encode(order)
   expect hear(codes.grouped(issued)) == issued
