@@ -12,3 +12,15 @@
 4. I'm only offered a repair that passes the check and names a possible date and warehouse.
 5. A repaired code is always labeled as a guess. Only the very code that I gave is ever called valid.
 6. After one wrong character or one swap, my real code is among the guesses.
+
+## Other rules
+- The letter O, "oh" and "Oscar" are read as zero, which isn't a repair. I, L, Q and U fail the check, and get guesses.
+- "Double U" is W. "For" brings in an example, and never means 4.
+- An example that contradicts its character, as in "B as in dog", is refused, so that the agent asks.
+- "Twenty three" is 23, while "twenty 3" is 203.
+- A code that's written out in full is read as written, even if a group spells TEN or BEE. Among spoken words, such a group is read as a word, and an unknown word of four letters or more is refused.
+- A code with too few or too many characters is refused with what was heard, and isn't repaired.
+- A code that passes the check but names an impossible order is invalid, and gets no guesses, since any other code is at least three characters away.
+- Of two equally likely guesses, the newer order comes first.
+- Positions count from 1, and leave out the dashes.
+- Warehouse 0 exists only if `--warehouses` lists it, so that 000-000-000 isn't valid by default.

@@ -1,3 +1,68 @@
 # Misheard Order Codes
 
 `ordercode` writes and decodes short order references, and guesses the original when one is misheard.
+
+Build it with `stet release -o out/ordercode`, and put out/ on your PATH.
+
+    $ ordercode issue 3 1234 --date 2027-01-07
+    2MN-318-TKB
+
+    $ ordercode explain two em N as in Nancy, three eighteen, TK B as in boy
+    VALID 2MN-318-TKB: date 2027-01-07, warehouse 3, sequence 1234
+    Say: two Mike November, three one eight, Tango Kilo Bravo
+
+    $ ordercode explain 2MN-318-PKB --warehouses 1-4,7 --today 2027-01-07
+    INVALID 2MN-318-PKB: fails the check
+    GUESS 1. 2MN-318-TKB: date 2027-01-07, warehouse 3, sequence 1234 (if character 7 is T, not P)
+    GUESS 2. 2MN-31K-PK3: date 2027-01-07, warehouse 3, sequence 1572 (if character 6 is K, not 8, and character 9 is 3, not B)
+    Ask about character 7: is it T as in Tango?
+
+`issue WAREHOUSE SEQUENCE` prints an order's code, dated today unless you give `--date`. `explain` decodes a code, or ranks its repairs. Three options tell both commands which orders are possible:
+
+| Option | Meaning | Default |
+|-|-|-|
+| `--warehouses LIST` | the warehouses that exist | 1-30 |
+| `--since DATE` | the earliest date | 2020-01-01 |
+| `--today DATE` | the latest date | the local date |
+
+The exit code is 0 for a code that's issued or valid, 1 for an invalid code (with or without guesses), and 2 for a request that's refused or can't be understood.
+
+## Spoken forms
+`explain` takes any mix of these, in either case:
+
+- Written characters: `2MN-318`, `2mn 318`
+- Numbers: `seven`, `oh`, `eighteen`, `twenty three`
+- Letter names and the NATO alphabet: `bee`, `zed`, `double u`, `Bravo`
+- Repeats: `double seven`, `triple B`
+- Examples: `B as in boy`, `B for boy`, `B like boy`
+- `?` for each of up to two characters that you didn't catch. Quote it for the shell.
+
+## The code
+Codes use 31 characters: the digits, and the letters apart from I, L, O, Q and U. Each field is a number in base 31.
+
+| Characters | Field | Range |
+|-|-|-|
+| 1 to 3 | days since 2020-01-01 | up to 2101-07-25 |
+| 4 | warehouse | 0 to 30 |
+| 5 to 7 | sequence number | 0 to 29,790 |
+| 8 | the sum of the first seven, weighted 7 to 13, modulo 31 | |
+| 9 | the same, weighted by the squares of 7 to 13 | |
+
+A repair supposes one wrong character, one swap of neighbors, or two characters that are both confusable. The table of confusable characters is in src/slips.stet. Its weights are estimates, and weren't measured on real calls.
+
+## What's proved, and what's tested
+These are proved, of the nine characters that were heard:
+
+- An order's code decodes to that order.
+- Any one or two wrong characters, or a swap of unequal neighbors, fail the check.
+- A repair is offered only if it passes the check and names a possible date and warehouse.
+- A code is judged valid exactly when it's the unchanged code of a possible order. The report on any other begins with INVALID.
+- Each line in the list of repairs begins with GUESS.
+
+These are only tested:
+
+- Reading written and spoken forms, the options and the local date.
+- That the real code is among the guesses after one wrong character or one swap. The search is also compared with a brute-force one.
+- The ranking, and that the question tells the best guess from all the others.
+- That `issue` refuses an impossible order.
+- The rest of the wording, the printing and the exit codes.
