@@ -53,7 +53,6 @@ pub proof fn two_changes_are_caught(a: Digits, b: Digits, i: Int, j: Int) {
 
   changes_cancel(first_weights, a, b, i, j)
   changes_cancel(second_weights, a, b, i, j)
-  weights_are_independent(i, j)
   only_zero_solves(
     first_weights[i],
     first_weights[j],

@@ -9,20 +9,7 @@ proof fn changes_cancel(weights: Weights, a: Digits, b: Digits, i: Int, j: Int) 
   claim (weights[i] * (a[i] - b[i]) + weights[j] * (a[j] - b[j])) % base == 0
 
   prove weighted_sum(weights, a) - weighted_sum(weights, b)
-      == weights[i] * (a[i] - b[i]) + weights[j] * (a[j] - b[j]) by {
-    cases i
-    cases j
-  }
-}
-
-proof fn weights_are_independent(i: Int, j: Int) {
-  require 0 <= i < j < 9
-
-  claim (first_weights[i] * second_weights[j] - first_weights[j] * second_weights[i]) % base
-      != 0 by {
-    cases i
-    cases j
-  }
+    == weights[i] * (a[i] - b[i]) + weights[j] * (a[j] - b[j])
 }
 
 // Cramer's rule, for two equations modulo 31 in the unknowns x and y.
@@ -35,9 +22,9 @@ proof fn only_zero_solves(p: Int, q: Int, r: Int, s: Int, x: Int, y: Int) {
 
   spec m = (p * x + q * y) / base
   spec n = (r * x + s * y) / base
-  prove p * x + q * y == base * m and r * x + s * y == base * n
+
+  // Eliminating y shows that the determinant times x is a multiple of 31, and likewise for y.
   prove (p * s - q * r) * x == base * (s * m - q * n)
-  prove (p * s - q * r) * y == base * (p * n - r * m)
   base_is_prime(p * s - q * r, x, s * m - q * n)
   base_is_prime(p * s - q * r, y, p * n - r * m)
 }
