@@ -1,6 +1,5 @@
 // Writes an order as a code, and reads it back. A code has three characters for the date, one for
 // the warehouse, three for the sequence number and two check characters.
-import arrays
 import time { Date }
 import ./alphabet { Digit, base, character_of, digit_of }
 import ./checksum { Digits }
@@ -128,7 +127,9 @@ fn join(high: Digit, middle: Digit, low: Digit) -> ThreeDigits {
 fn characters_of(digits: Digits) -> Code {
   claim digits_of(result) == digits
 
-  arrays.map(digits, digit => character_of(digit))
+  var code: Code = [0; code_size]
+  for at in 0..code_size { code[at] = character_of(digits[at]) }
+  code
 }
 
 fn digits_of(code: Code) -> Digits? {

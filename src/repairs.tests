@@ -1,4 +1,3 @@
-import arrays
 import time { Date }
 import ./alphabet { Digit }
 import ./codes { Position, Sequence, Warehouse }
@@ -68,7 +67,9 @@ test "an impossible order isn't offered" {
   }
 }
 
-fn code_of(digits: [Digit; 9]) -> Code { arrays.map(digits, digit => alphabet.character_of(digit)) }
+fn code_of(digits: [Digit; 9]) -> Code {
+  code(digits.map(digit => "{Char(alphabet.character_of(digit))}").join(""))
+}
 
 // Tries every two characters in every two places.
 fn plausible_by_brute_force(heard: Code) -> Set<Code> {
