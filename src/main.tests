@@ -90,6 +90,12 @@ test "explain says why it can't make out a code" with scenarios {
     expect ordercode("explain 2MN/318/TKB") == refused("'/' can't be part of a code")
     expect ordercode("explain 2MN 318 TKB as in dog")
       == refused(`"B as in DOG" doesn't match, so ask which was meant`)
+    expect ordercode("explain 2MN 318 TK sevn")
+      == refused(`"SEVN" isn't a known word for a character`)
+    expect ordercode("explain 2MN 318 T double")
+      == refused(`"double" or "triple" must be followed by one character`)
+    expect ordercode("explain 2MN 318 TKB as in")
+      == refused(`"as in", "for" or "like" must come between a character and a word`)
     expect not ordercode("explain '\u{1b}[2J'").stderr.contains("\u{1b}")
   })
 }

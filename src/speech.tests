@@ -4,6 +4,9 @@ import ./helpers { code }
 expect hear(each("2MN-318-TKB", "2mn318tkb", " 2mn, 318\ttkb.", "2MN–318\u{a0}TKB"))
   == code("2MN318TKB")
 
+expect hear(["2MN", "318", "TKB"].join(each(";", "\n", "\u{2010}", "\u{2014}")))
+  == code("2MN318TKB")
+
 expect hear("oO0-ILQ-U?9") == code("000ILQU?9")
 expect hear("") fails :wrong_size("")
 expect hear("2MN-318-TK") fails :wrong_size("2MN318TK")
@@ -49,6 +52,8 @@ test "part of a spoken code isn't read as a written one" {
   expect hear("2MN 31 five") fails :wrong_size("2MN315")
   expect hear("seven nine") fails :wrong_size("79")
   expect hear("2M double 7") fails :wrong_size("2M77")
+  expect hear(each("2M triple 7", "2M treble 7")) fails :wrong_size("2M777")
+  expect hear("2MN twelve") fails :wrong_size("2MN12")
 }
 
 test "a code is heard as it's written and as it's said" (order: Order) {
