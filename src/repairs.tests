@@ -1,9 +1,11 @@
 import time { Date }
 import ./alphabet { Digit }
 import ./codes { Position, Sequence, Warehouse }
-import ./helpers { code, date }
+import ./helpers { code, date, hearable }
+import ./model
 
 type Day = Int where 0 <= it <= 29_790
+type Pick = Int where 0 <= it < 36  // An index into `hearable`.
 
 // An order whose date is drawn from the whole range.
 data Sample { day: Day, warehouse: Warehouse, sequence: Sequence }
@@ -29,7 +31,7 @@ fn single_slip_guesses(heard: Code) -> List<Code> {
 test "a wrong character is repaired, and no other single slip explains it" {
   issued = code("2MN-318-TKB")
   var heard = copy issued
-  heard[each(0..9)] = "0123456789ABCDEFGHIJKLMNPQRSTUVWXYZ?"[each(0..36)]
+  heard[each(0..9)] = hearable[each(0..hearable.size)]
   if heard != issued { expect single_slip_guesses(heard) == [issued] }
 }
 
@@ -71,33 +73,34 @@ fn code_of(digits: [Digit; 9]) -> Code {
   code(digits.map(digit => "{Char(alphabet.character_of(digit))}").join(""))
 }
 
-// Tries every two characters in every two places.
-fn plausible_by_brute_force(heard: Code) -> Set<Code> {
-  var found = Set<Code>()
-  for i in 0..9 {
-    for j in 0..i {
-      var meant = heard
-      for pair in 0..31 * 31 {
-        meant[i] = alphabet.characters[pair / 31]
-        meant[j] = alphabet.characters[pair % 31]
-        if codes.passes_check(meant) and slips.between(heard, meant) is not none {
-          found.add(meant)
-        }
-      }
-    }
-  }
-
-  found
+fn expect_guesses_match_model(heard: Code) {
+  guesses = guesses_for(heard, widest_store())
+  expected = model.repairs_of(heard)
+  expect Map.of(guesses, guess => (guess.code, guess.likelihood)) == expected
+  expect guesses.size == expected.size
+  expect guesses.map(guess => guess.likelihood).reversed().is_sorted()
 }
 
 test "every plausible code is offered once, likeliest first" (digits: [Digit; 9]) {
   set_time_limit(120s)
-  heard = code_of(digits)
-  guesses = guesses_for(heard, widest_store())
-  expected = plausible_by_brute_force(heard)
-  expect Set.of(guesses.map(guess => guess.code)) == expected
-  expect guesses.size == expected.size
-  expect guesses.map(guess => guess.likelihood).reversed().is_sorted()
+  expect_guesses_match_model(code_of(digits))
+}
+
+test "the guesses match the model after any two changes to a real code" (
+  sample: Sample,
+  changes: [(Position, Pick); 2],
+) {
+  set_time_limit(120s)
+  var heard = sample.code()
+  for (at, pick) in changes { heard[at] = hearable[pick] }
+  expect_guesses_match_model(heard)
+}
+
+test "the guesses match the model after a swap, even of two confusable characters" {
+  var heard = code("2MN-318-TKB")
+  at = each(0..8)
+  heard.swap(at, at + 1)
+  expect_guesses_match_model(heard)
 }
 
 test "the question tells the best guess from all the others" (digits: [Digit; 9]) {

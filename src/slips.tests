@@ -1,4 +1,5 @@
-import ./helpers { code }
+import ./helpers { code, hearable }
+import ./model
 
 expect likeness('B', 'D') == :sounds_alike
 expect likeness('D', 'B') == :sounds_alike
@@ -7,11 +8,23 @@ expect likeness('3', 'E') == :sounds_similar
 expect likeness('?', 'E') == :missed
 expect likeness('4', 'M') == :unrelated
 
+test "every pair of characters is as confusable as the model says" {
+  for heard in hearable.bytes {
+    for meant in hearable.bytes {
+      expect is_confusable(heard, meant) == (heard != meant and model.chance(heard, meant) > 1)
+      if heard != meant {
+        expect likeness(heard, meant).chance == model.chance(heard, meant)
+      }
+    }
+  }
+}
+
 fn slip_in(heard: Str) -> Slip? { between(code(heard), code("2MN-318-TKB")) }
 
 expect slip_in("2MN-318-TK4") == :wrong(8)
 expect slip_in("2NM-318-TKB") == :swapped(1, 2)
 expect slip_in("2M3-N18-TKB") == :swapped(2, 3)
+expect slip_in("NM2-318-TKB") is none  // Only neighbors are swapped.
 expect slip_in("2NN-318-TKD") == :two_wrong(1, 8)
 expect slip_in(each("2MN-318-TKB", "2NN-318-TK4", "2MN-714-TKB", "2NN-31A-TKD")) is none
 
