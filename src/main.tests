@@ -147,3 +147,14 @@ test "guesses are ranked, and the question is about the best one" with scenarios
       == "Ask about character 6: is it the number eight?"
   })
 }
+
+test "of two equally likely guesses, the newer order comes first" with scenarios {
+  with_tool(() => {
+    expect ordercode("explain 2AV-311-GKC") == printed(1, """
+      INVALID 2AV-311-GKC: fails the check
+      GUESS 1. 2KW-311-GKC: date 2026-12-13, warehouse 3, sequence 1008 (if character 2 is K, not A, and character 3 is W, not V)
+      GUESS 2. 2AV-311-CAC: date 2026-03-08, warehouse 3, sequence 1004 (if character 7 is C, not G, and character 8 is A, not K)
+      Ask about character 2: is it K as in Kilo?
+      """)
+  })
+}

@@ -15,8 +15,23 @@ pub spec fn may_be_offered(guess: Guess, store: Store) -> Bool {
 
 // The likeliest guess comes first. Of two that tie, the newer order does, since callers mostly ask
 // about recent ones.
+pub spec fn is_ranked(guesses: [Guess]) -> Bool {
+  every i, above in guesses {
+    every j in i + 1..guesses.size { may_precede(above, guesses[j]) }
+  }
+}
+
+spec fn may_precede(above: Guess, below: Guess) -> Bool {
+  if above.likelihood == below.likelihood {
+    not above.order.date.is_before(below.order.date)
+  } else {
+    above.likelihood > below.likelihood
+  }
+}
+
 pub fn guesses_for(heard: Code, store: Store) -> List<Guess> {
   claim every guess in result { may_be_offered(guess, store) }
+  claim is_ranked(result)
 
   guesses = passing_codes_near(heard).filter_map(code => guess_of(code, heard, store))
   guesses.sorted_by(guess => (-guess.likelihood, -guess.order.date.day_number()))

@@ -20,6 +20,8 @@ pub fn judge(heard: Code, store: Store) -> Verdict {
     every guess in guesses { repairs.may_be_offered(guess, store) }
   }
 
+  claim if result is :fails_check(guesses) { repairs.is_ranked(guesses) }
+
   order = codes.decode(heard) else return :fails_check(repairs.guesses_for(heard, store))
   if store.objection_to(order) is some(objection) { return :impossible(order, objection) }
   proof codes.order_has_one_code(heard, codes.encode(order), order)
