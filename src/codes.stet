@@ -45,6 +45,10 @@ pub fn decode(code: Code) -> Order? {
 }
 
 pub fn passes_check(code: Code) -> Bool {
+  claim if result {
+    every character in code { alphabet.characters.bytes.has(character) }
+  }
+
   digits_of(code) is some(digits) and checksum.is_correct(digits)
 }
 

@@ -13,6 +13,19 @@ pub spec fn may_be_offered(guess: Guess, store: Store) -> Bool {
     and stores.is_possible(store, guess.order)
 }
 
+// Every possible order whose code is one slip from what was heard has a guess.
+pub spec fn is_complete(guesses: [Guess], heard: Code, store: Store) -> Bool {
+  every real: Code {
+    if slips.is_one_slip(heard, real) and names_possible_order(real, store) {
+      any guess in guesses { guess.code == real }
+    }
+  }
+}
+
+spec fn names_possible_order(code: Code, store: Store) -> Bool {
+  codes.decode(code) is some(order) and stores.is_possible(store, order)
+}
+
 // The likeliest guess comes first. Of two that tie, the newer order does, since callers mostly ask
 // about recent ones.
 pub spec fn is_ranked(guesses: [Guess]) -> Bool {
@@ -31,6 +44,8 @@ spec fn may_precede(above: Guess, below: Guess) -> Bool {
 
 pub fn guesses_for(heard: Code, store: Store) -> List<Guess> {
   claim every guess in result { may_be_offered(guess, store) }
+  claim every guess in result { slips.explains(guess.slip, heard, guess.code) }
+  claim is_complete(result, heard, store)
   claim is_ranked(result)
 
   guesses = passing_codes_near(heard).filter_map(code => guess_of(code, heard, store))
@@ -53,6 +68,13 @@ fn doubt_about(at: Position, heard: Code, guesses: [Guess]) -> Int {
 
 fn guess_of(code: Code, heard: Code, store: Store) -> Guess? {
   claim if result is some(guess) { may_be_offered(guess, store) }
+  claim if result is some(guess) {
+    guess.code == code and slips.explains(guess.slip, heard, code)
+  }
+
+  claim if slips.is_one_slip(heard, code) and names_possible_order(code, store) {
+    result is not none
+  }
 
   order = try codes.decode(code)
   if store.objection_to(order) is not none { return none }
@@ -63,11 +85,27 @@ fn guess_of(code: Code, heard: Code, store: Store) -> Guess? {
 
 // A swap of M and N is also two confusable characters, so a Set removes the repeats.
 fn passing_codes_near(heard: Code) -> List<Code> {
+  claim every real: Code {
+    if slips.is_one_slip(heard, real) and codes.passes_check(real) { result.has(real) }
+  }
+
   near = with_one_replaced(heard) + with_neighbors_swapped(heard) + with_two_confused(heard)
+  prove every real: Code {
+    if slips.is_one_slip(heard, real) and codes.passes_check(real) { near.has(real) }
+  }
+
   Set.of(near.filter(code => codes.passes_check(code))).keys()
 }
 
 fn with_one_replaced(heard: Code) -> List<Code> {
+  claim every real: Code {
+    every at in 0..code_size {
+      if slips.is_wrong_at(heard, real, at) and alphabet.characters.bytes.has(real[at]) {
+        result.has(real)
+      }
+    }
+  }
+
   var found = List<Code>()
   for at in 0..code_size {
     for character in alphabet.characters.bytes { found.push(replaced(heard, at, character)) }
@@ -77,6 +115,12 @@ fn with_one_replaced(heard: Code) -> List<Code> {
 }
 
 fn with_neighbors_swapped(heard: Code) -> List<Code> {
+  claim every real: Code {
+    every at in 0..code_size {
+      if slips.is_swapped_at(heard, real, at) { result.has(real) }
+    }
+  }
+
   List.filled_by(
     code_size - 1,
     at => replaced(replaced(heard, at, heard[at + 1]), at + 1, heard[at]),

@@ -41,10 +41,62 @@ pub fn is_confusable(heard: u8, meant: u8) -> Bool {
 
 pub type Slip = wrong(Position) | swapped(Position, Position) | two_wrong(Position, Position)
 
+pub spec fn is_wrong_at(heard: Code, meant: Code, wrong: Position) -> Bool {
+  every at in 0..code_size { (heard[at] != meant[at]) == (at == wrong) }
+}
+
+pub spec fn is_wrong_at_both(heard: Code, meant: Code, i: Position, j: Position) -> Bool {
+  i < j and every at in 0..code_size { (heard[at] != meant[at]) == (at == i or at == j) }
+}
+
+pub spec fn is_swapped_at(heard: Code, meant: Code, left: Position) -> Bool {
+  left + 1 < code_size
+    and is_wrong_at_both(heard, meant, left, left + 1)
+    and heard[left] == meant[left + 1]
+    and heard[left + 1] == meant[left]
+}
+
+// One character is wrong, or two unequal neighbors are swapped.
+pub spec fn is_one_slip(heard: Code, meant: Code) -> Bool {
+  any at in 0..code_size {
+    is_wrong_at(heard, meant, at) or is_swapped_at(heard, meant, at)
+  }
+}
+
+pub proof fn one_slip_fails(heard: Code, issued: Code) {
+  require codes.passes_check(issued) and is_one_slip(heard, issued)
+
+  claim not codes.passes_check(heard)
+
+  prove every at in 0..code_size {
+    if is_wrong_at(heard, issued, at) { not codes.passes_check(heard) }
+  } by {
+    codes.wrong_character_fails(issued, heard, at)
+  }
+
+  prove every at in 0..code_size {
+    if is_swapped_at(heard, issued, at) { not codes.passes_check(heard) }
+  } by {
+    codes.swap_fails(issued, heard, at)
+  }
+}
+
+// This slip is the whole difference between the codes.
+pub spec fn explains(slip: Slip, heard: Code, meant: Code) -> Bool {
+  match slip {
+    :wrong(at) => is_wrong_at(heard, meant, at)
+    :swapped(i, j) => j == i + 1 and is_swapped_at(heard, meant, i)
+    :two_wrong(i, j) => is_wrong_at_both(heard, meant, i, j)
+  }
+}
+
 // Returns the slip that would turn one code into the other, or none if there's no plausible one.
 // Changing any two places can make any code pass the check, so two wrong characters only count if
 // both are confusable.
 pub fn between(heard: Code, meant: Code) -> Slip? {
+  claim if is_one_slip(heard, meant) { result is not none }
+  claim if result is some(slip) { explains(slip, heard, meant) }
+
   match differences(heard, meant) {
     [at] => :wrong(at)
     [i, j] if j == i + 1 and heard[i] == meant[j] and heard[j] == meant[i] => :swapped(i, j)
@@ -56,6 +108,10 @@ pub fn between(heard: Code, meant: Code) -> Slip? {
 
 pub fn differences(heard: Code, meant: Code) -> List<Position> {
   claim every at in result { heard[at] != meant[at] }
+  claim every at in 0..code_size { heard[at] == meant[at] or result.has(at) }
+  claim every i, at in result {
+    every later in result[i + 1..] { at < later }
+  }
 
   var positions = List<Position>()
   for at in 0..code_size {

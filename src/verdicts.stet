@@ -1,6 +1,7 @@
 // Decides what to make of a code that was heard.
 import ./codes { Code, Order }
 import ./repairs { Guess }
+import ./slips
 import ./stores { Objection, Store }
 
 pub type Verdict =
@@ -21,9 +22,21 @@ pub fn judge(heard: Code, store: Store) -> Verdict {
   }
 
   claim if result is :fails_check(guesses) { repairs.is_ranked(guesses) }
+  claim if result is :fails_check(guesses) { repairs.is_complete(guesses, heard, store) }
 
   order = codes.decode(heard) else return :fails_check(repairs.guesses_for(heard, store))
   if store.objection_to(order) is some(objection) { return :impossible(order, objection) }
   proof codes.order_has_one_code(heard, codes.encode(order), order)
   :valid(order)
+}
+
+// One slip never costs a customer their order, or passes for someone else's.
+pub proof fn real_code_is_guessed(order: Order, heard: Code, store: Store) {
+  require stores.is_possible(store, order)
+  require slips.is_one_slip(heard, codes.encode(order))
+
+  claim judge(heard, store) is :fails_check(guesses)
+    and any guess in guesses { guess.code == codes.encode(order) and guess.order == order }
+
+  slips.one_slip_fails(heard, codes.encode(order))
 }
