@@ -107,8 +107,14 @@ pub proof fn swap_fails(issued: Code, heard: Code, left: Position) {
   two_wrong_characters_fail(issued, heard, left, left + 1)
 }
 
+pub spec fn with_dashes(code: Code) -> [u8] { code[..3] + "-" + code[3..6] + "-" + code[6..] }
+
 // Writes a code in groups of three, as it's shown to people.
 pub fn grouped(code: Code) -> Text {
+  require code.is_ascii()  // `speech.hear` refuses any other character.
+
+  claim result == with_dashes(code)
+
   var text = ""
   for at, character in code {
     if at > 0 and at % group_size == 0 { text.push('-') }

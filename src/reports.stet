@@ -1,5 +1,6 @@
 // The words that the agent reads.
-import ./codes { Code, Order, Position, code_size, grouped }
+import time
+import ./codes { Code, Order, Position, code_size, grouped, with_dashes }
 import ./repairs { Guess }
 import ./speech { Unclear }
 import ./stores { Objection, Store }
@@ -8,10 +9,47 @@ import ./vocabulary
 
 const ask_again = "Ask for the whole code again."
 
+spec fn order_text(order: Order) -> [u8] {
+  "date " + time.date_text(order.date) + ", warehouse {order.warehouse}, sequence {order.sequence}"
+}
+
+spec fn valid_line(code: Code, order: Order) -> [u8] {
+  "VALID " + with_dashes(code) + ": " + order_text(order)
+}
+
+// What the guess supposes comes after the parenthesis.
+spec fn guess_line_start(rank: Int, guess: Guess) -> [u8] {
+  "GUESS "
+    + signed_decimal(rank)
+    + ". "
+    + with_dashes(guess.code)
+    + ": "
+    + order_text(guess.order)
+    + " ("
+}
+
 // Returns the lines to print.
 pub fn describe(heard: Code, verdict: Verdict, store: Store) -> List<Text> {
   claim result.size > 0
   claim result[0].starts_with(if verdict is :valid(_) { "VALID " } else { "INVALID " })
+  claim match verdict {
+    :valid(order) => result.size == 2
+      and result[0] == valid_line(heard, order)
+      and result[1] == "Say: {speech.say(heard)}"
+    :impossible(order, objection) => result.size == 2
+      and result[0]
+        == "INVALID "
+          + with_dashes(heard)
+          + ": passes the check, but "
+          + describe_objection(objection, order, store)
+      and result[1] == ask_again
+    :fails_check(guesses) => result.size == guesses.size + 2
+      and result[0] == "INVALID " + with_dashes(heard) + ": fails the check"
+      and (every index, guess in guesses {
+        result[index + 1].starts_with(guess_line_start(index + 1, guess))
+      })
+      and result.last() == next_question(heard, guesses)
+  }
 
   match verdict {
     :valid(order) => ["VALID {grouped(heard)}: {describe_order(order)}", "Say: {speech.say(heard)}"]
@@ -30,6 +68,9 @@ pub fn describe(heard: Code, verdict: Verdict, store: Store) -> List<Text> {
 fn describe_guesses(heard: Code, guesses: [Guess]) -> List<Text> {
   claim result.size == guesses.size
   claim every line in result { line.starts_with("GUESS ") }
+  claim every index, guess in guesses {
+    result[index].starts_with(guess_line_start(index + 1, guess))
+  }
 
   var lines = List<Text>()
   for index, guess in guesses {
@@ -64,6 +105,8 @@ fn next_question(heard: Code, guesses: [Guess]) -> Text {
 }
 
 fn describe_order(order: Order) -> Text {
+  claim result == order_text(order)
+
   "date {order.date}, warehouse {order.warehouse}, sequence {order.sequence}"
 }
 

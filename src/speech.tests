@@ -1,5 +1,5 @@
 import ./codes { Order }
-import ./helpers { code }
+import ./helpers { code, hearable }
 
 expect hear(each("2MN-318-TKB", "2mn318tkb", " 2mn, 318\ttkb.", "2MN–318\u{a0}TKB"))
   == code("2MN318TKB")
@@ -65,4 +65,11 @@ test "a code is heard as it's written and as it's said" (order: Order) {
 test "no run of words causes a panic" (picks: List<u8>) {
   words = "double triple as in for dash U x ray twenty one ten ? 2MN boy".words().list()
   _ = hear(picks.map(pick => words[pick % words.size]).join(" ")) catch _ { return }
+}
+
+test "only digits, capitals and question marks are ever heard" (last: Char) {
+  for start in ["2MN318TK", "2MN318T", "2MN318", "2MN31"] {
+    heard = hear("{start}{last}") catch _ { continue }
+    expect heard.all(character => hearable.bytes.has(character))
+  }
 }
