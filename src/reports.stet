@@ -1,6 +1,7 @@
 // The words that the agent reads.
 import time
 import ./codes { Code, Order, Position, code_size, grouped, with_dashes }
+import ./dashes
 import ./repairs { Guess }
 import ./speech { Unclear }
 import ./stores { Objection, Store }
@@ -51,17 +52,40 @@ pub fn describe(heard: Code, verdict: Verdict, store: Store) -> List<Text> {
       and result.last() == next_question(heard, guesses)
   }
 
+  // A repaired code never reaches the agent without its label.
+  claim every line in result {
+    line.starts_with("GUESS ") or dashes.shows_no_code_but(heard, line)
+  }
+
   match verdict {
-    :valid(order) => ["VALID {grouped(heard)}: {describe_order(order)}", "Say: {speech.say(heard)}"]
+    :valid(order) => {
+      read_back = "Say: {speech.say(heard)}"
+      proof dashes.line_shows_no_code(heard, read_back)
+      [heading("VALID ", heard, describe_order(order)), read_back]
+    }
     :impossible(order, objection) => {
       reason = describe_objection(objection, order, store)
-      ["INVALID {grouped(heard)}: passes the check, but {reason}", ask_again]
+      proof dashes.line_shows_no_code(heard, ask_again)
+      [heading("INVALID ", heard, "passes the check, but {reason}"), ask_again]
     }
     :fails_check(guesses) => {
-      heading: List<Text> = ["INVALID {grouped(heard)}: fails the check"]
-      heading + describe_guesses(heard, guesses) + [next_question(heard, guesses)]
+      first: List<Text> = [heading("INVALID ", heard, "fails the check")]
+      question = next_question(heard, guesses)
+      proof dashes.line_shows_no_code(heard, question)
+      first + describe_guesses(heard, guesses) + [question]
     }
   }
+}
+
+fn heading(label: Str, heard: Code, details: Str) -> Text {
+  proved require label == "VALID " or label == "INVALID "
+  proved require dashes.has_no_code_dash(details)
+
+  claim result == label + with_dashes(heard) + ": " + details
+  claim dashes.shows_no_code_but(heard, result)
+
+  proof dashes.heading_shows_one_code(label, heard, details)
+  "{label}{grouped(heard)}: {details}"
 }
 
 // This is the only place where a repaired code is put into words.
@@ -97,6 +121,8 @@ fn describe_change(heard: Code, meant: Code, at: Position) -> Text {
 }
 
 fn next_question(heard: Code, guesses: [Guess]) -> Text {
+  claim dashes.has_no_code_dash(result)
+
   at = repairs.position_to_ask(heard, guesses) else return ask_again
   character = guesses[0].code[at]
   word = vocabulary.word_for(character)
@@ -106,11 +132,14 @@ fn next_question(heard: Code, guesses: [Guess]) -> Text {
 
 fn describe_order(order: Order) -> Text {
   claim result == order_text(order)
+  claim dashes.has_no_code_dash(result)
 
   "date {order.date}, warehouse {order.warehouse}, sequence {order.sequence}"
 }
 
 pub fn describe_objection(objection: Objection, order: Order, store: Store) -> Text {
+  claim dashes.has_no_code_dash(result)
+
   match objection {
     :too_early => "{order.date} is before the earliest possible date, {store.since}"
     :in_the_future => "{order.date} is after today, {store.today}"

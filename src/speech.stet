@@ -1,5 +1,6 @@
 // Turns what a customer said, as the agent typed it, into the nine characters of a code.
 import ./codes { Code, code_size }
+import ./dashes
 import ./vocabulary
 
 // Stands for a character that the agent didn't catch.
@@ -25,9 +26,19 @@ pub fn hear(said: Str) -> Code {
 
 // Returns the words with which to read a code back to the customer.
 pub fn say(code: Code) -> Text {
-  code.chunks(codes.group_size)
-    .map(group => group.map(character => vocabulary.word_for(character)).join(" "))
-    .join(", ")
+  claim dashes.is_prose(result)
+
+  groups = code.chunks(codes.group_size).map(group => say_group(group))
+  proof dashes.joined_prose(groups, ", ")
+  groups.join(", ")
+}
+
+fn say_group(group: [u8]) -> Text {
+  claim dashes.is_prose(result)
+
+  words = group.map(character => vocabulary.word_for(character))
+  proof dashes.joined_prose(words, " ")
+  words.join(" ")
 }
 
 // A written code may have a group that spells a word, such as TEN or BEE. A whole spoken code takes
