@@ -44,6 +44,10 @@ const exit_ok: u8 = 0
 const exit_bad_code: u8 = 1
 const exit_refused: u8 = 2
 
+// Apart from help and refusals, all that's printed comes under the claims on the two commands.
+claim never uses Stdout except [issue, explain, cli.read, cli.report]
+claim never uses Log except [io.report, cli.read, cli.report]
+
 fn main() -> u8 {
   options = cli.read<Options>("ordercode") catch e { return cli.report(e) }
   run(options) catch refusal {
@@ -75,6 +79,16 @@ fn local_date() -> Date {
 }
 
 fn issue(store: Store, date: Date, warehouse: Warehouse, sequence: Sequence) -> u8 {
+  claim succeeds
+    == (codes.can_hold(date) and stores.is_possible(store, Order { date, warehouse, sequence }))
+  claim if succeeds {
+    result == 0
+      and io.printed()
+        == codes.with_dashes(codes.encode(Order { date, warehouse, sequence })) + "\n"
+  } else {
+    io.printed() == ""
+  }
+
   if not codes.can_hold(date) {
     fail Refusal { message: "a code's date must be from {codes.first_date} to {codes.last_date}" }
   }
@@ -88,12 +102,28 @@ fn issue(store: Store, date: Date, warehouse: Warehouse, sequence: Sequence) -> 
   exit_ok
 }
 
+spec fn as_lines(lines: [Text]) -> [u8] { lines.flat_map(line => "{line}\n".bytes) }
+
 fn explain(store: Store, said: Str) -> u8 {
+  claim if speech.hear(said) returns code {
+    succeeds
+      and io.printed() == as_lines(reports.describe(code, verdicts.judge(code, store), store))
+      and result == if verdicts.judge(code, store) is :valid(_) { 0 } else { 1 }
+  } else {
+    fails and io.printed() == ""
+  }
+
   heard = speech.hear(said) catch unclear {
     fail Refusal { message: reports.describe_unclear(unclear) }
   }
 
   verdict = verdicts.judge(heard, store)
-  for line in reports.describe(heard, verdict, store) { Console.print(line) }
+  print_lines(reports.describe(heard, verdict, store))
   if verdict is :valid(_) { exit_ok } else { exit_bad_code }
+}
+
+fn print_lines(lines: [Text]) {
+  claim io.printed() == as_lines(lines)
+
+  for line in lines { Console.print(line) }
 }

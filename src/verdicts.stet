@@ -16,17 +16,22 @@ pub fn judge(heard: Code, store: Store) -> Verdict {
 
   // An order is never called valid unless the customer gave exactly its code.
   claim if result is :valid(order) { codes.encode(order) == heard }
+  claim if result is :impossible(order, objection) {
+    codes.encode(order) == heard and store.objection_to(order) == objection
+  }
 
   claim if result is :fails_check(guesses) {
-    every guess in guesses { repairs.may_be_offered(guess, store) }
+    every guess in guesses {
+      repairs.may_be_offered(guess, store) and slips.explains(guess.slip, heard, guess.code)
+    }
   }
 
   claim if result is :fails_check(guesses) { repairs.is_ranked(guesses) }
   claim if result is :fails_check(guesses) { repairs.is_complete(guesses, heard, store) }
 
   order = codes.decode(heard) else return :fails_check(repairs.guesses_for(heard, store))
-  if store.objection_to(order) is some(objection) { return :impossible(order, objection) }
   proof codes.order_has_one_code(heard, codes.encode(order), order)
+  if store.objection_to(order) is some(objection) { return :impossible(order, objection) }
   :valid(order)
 }
 
