@@ -74,9 +74,7 @@ pub proof fn wrong_character_fails(issued: Code, heard: Code, wrong: Position) {
 
   claim not passes_check(heard)
 
-  if passes_check(heard) and digits_of(issued) is some(a) and digits_of(heard) is some(b) {
-    checksum.two_changes_are_caught(a, b, 0, max(wrong, 1))
-  }
+  if passes_check(heard) { three_places_apart(issued, heard, wrong, wrong) }
 }
 
 pub proof fn two_wrong_characters_fail(
@@ -91,9 +89,7 @@ pub proof fn two_wrong_characters_fail(
 
   claim not passes_check(heard)
 
-  if passes_check(heard) and digits_of(issued) is some(a) and digits_of(heard) is some(b) {
-    checksum.two_changes_are_caught(a, b, first, second)
-  }
+  if passes_check(heard) { three_places_apart(issued, heard, first, second) }
 }
 
 pub proof fn swap_fails(issued: Code, heard: Code, left: Position) {
@@ -105,6 +101,24 @@ pub proof fn swap_fails(issued: Code, heard: Code, left: Position) {
   claim not passes_check(heard)
 
   two_wrong_characters_fail(issued, heard, left, left + 1)
+}
+
+// Different codes that pass the check differ in at least three places.
+pub proof fn three_places_apart(one: Code, other: Code, i: Position, j: Position) {
+  require passes_check(one) and passes_check(other)
+  require every at in 0..code_size { at == i or at == j or one[at] == other[at] }
+
+  claim one == other
+
+  if digits_of(one) is some(a) and digits_of(other) is some(b) {
+    if i == j {
+      checksum.two_changes_are_caught(a, b, 0, max(i, 1))
+    } else {
+      checksum.two_changes_are_caught(a, b, min(i, j), max(i, j))
+    }
+
+    prove every at in 0..code_size { one[at] == other[at] }
+  }
 }
 
 pub spec fn with_dashes(code: Code) -> [u8] { code[..3] + "-" + code[3..6] + "-" + code[6..] }

@@ -104,3 +104,13 @@ pub fn repairs_of(heard: Code) -> Map<Code, Int> {
 
   found
 }
+
+// The total likelihood of the repairs that change a position.
+pub fn doubt(at: Int, heard: Code, repairs: Map<Code, Int>) -> Int {
+  var total = 0
+  for meant, weight in repairs {
+    if meant[at] != heard[at] { total += weight }
+  }
+
+  total
+}

@@ -57,9 +57,38 @@ pub fn guesses_for(heard: Code, store: Store) -> List<Guess> {
 // answer either singles the best guess out or rules it out.
 pub fn position_to_ask(heard: Code, guesses: [Guess]) -> Position? {
   claim if result is some(at) { guesses.first() is some(best) and best.code[at] != heard[at] }
+  claim if guesses.first() is some(best) and best.code != heard { result is not none }
 
   best = try guesses.first()
   slips.differences(heard, best.code).min_by(at => -doubt_about(at, heard, guesses))
+}
+
+pub proof fn question_singles_out_best(heard: Code, store: Store, rival: Guess) {
+  spec guesses = guesses_for(heard, store)
+
+  require guesses.has(rival) and rival.code != guesses[0].code
+
+  claim position_to_ask(heard, guesses) is some(asked)
+    and rival.code[asked] != guesses[0].code[asked]
+
+  best = guesses[0]
+  prove best.code != heard by { cases best.slip }
+  if position_to_ask(heard, guesses) is some(at) and rival.code[at] == best.code[at] {
+    codes.three_places_apart(
+      best.code,
+      rival.code,
+      other_position(best.slip, at),
+      other_position(rival.slip, at),
+    )
+  }
+}
+
+// The slip's other position, if it has two.
+spec fn other_position(slip: Slip, at: Position) -> Position {
+  match slip {
+    :wrong(only) => only
+    :swapped(i, j) | :two_wrong(i, j) => if i == at { j } else { i }
+  }
 }
 
 fn doubt_about(at: Position, heard: Code, guesses: [Guess]) -> Int {

@@ -79,6 +79,13 @@ fn expect_guesses_match_model(heard: Code) {
   expect Map.of(guesses, guess => (guess.code, guess.likelihood)) == expected
   expect guesses.size == expected.size
   expect guesses.map(guess => guess.likelihood).reversed().is_sorted()
+  if position_to_ask(heard, guesses) is some(asked) {
+    for at in 0..9 {
+      if guesses[0].code[at] != heard[at] {
+        expect model.doubt(asked, heard, expected) >= model.doubt(at, heard, expected)
+      }
+    }
+  }
 }
 
 test "every plausible code is offered once, likeliest first" (digits: [Digit; 9]) {
