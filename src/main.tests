@@ -158,3 +158,31 @@ test "of two equally likely guesses, the newer order comes first" with scenarios
       """)
   })
 }
+
+test "without options, orders go back to 2020, and come from warehouses 1 to 30" with scenarios {
+  with_tool(() => {
+    for warehouse in [1, 30] {
+      issued = ordercode("issue {warehouse} 0 --date 2020-01-01").stdout.trim()
+      expect ordercode("explain {issued}").stdout.lines()[0]
+        == "VALID {issued}: date 2020-01-01, warehouse {warehouse}, sequence 0"
+    }
+
+    expect ordercode("explain 000-000-000") == printed(1, """
+      INVALID 000-000-000: passes the check, but there is no warehouse 0
+      Ask for the whole code again.
+      """)
+    expect ordercode("--warehouses 0 explain OOO-000-000") == printed(0, """
+      VALID 000-000-000: date 2020-01-01, warehouse 0, sequence 0
+      Say: zero zero zero, zero zero zero, zero zero zero
+      """)
+  })
+}
+
+test "an unknown time zone is refused, unless today is given" with scenarios {
+  with_tool(() => {
+    unknown = run_command("TZ=Nowhere/Land issue 3 1234")
+    expect unknown.exit_code == 2 and unknown.stdout == ""
+    expect unknown.stderr.contains("Nowhere/Land")
+    expect run_command("TZ=Nowhere/Land issue 3 1234 --today 2027-01-07").stdout == "2MN-318-TKB\n"
+  })
+}
