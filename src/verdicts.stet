@@ -10,6 +10,7 @@ pub type Verdict =
   | fails_check(List<Guess>)
 
 pub fn judge(heard: Code, store: Store) -> Verdict {
+  claim never panics  // A panic would get past all the other claims.
   claim (result is :fails_check(_)) == not codes.passes_check(heard)
   claim (result is :valid(_))
     == (codes.decode(heard) is some(order) and stores.is_possible(store, order))
