@@ -123,8 +123,19 @@ fn describe_change(heard: Code, meant: Code, at: Position) -> Text {
 fn next_question(heard: Code, guesses: [Guess]) -> Text {
   claim dashes.has_no_code_dash(result)
 
+  // It gives away just one character of a guess, so it can't spell one out in words either.
+  claim result
+    == if repairs.position_to_ask(heard, guesses) is some(asked) {
+      question_about(asked, guesses[0].code[asked])
+    } else {
+      ask_again
+    }
+
   at = repairs.position_to_ask(heard, guesses) else return ask_again
-  character = guesses[0].code[at]
+  question_about(at, guesses[0].code[at])
+}
+
+fn question_about(at: Position, character: u8) -> Text {
   word = vocabulary.word_for(character)
   name = if character.is_digit() { "the number {word}" } else { "{Char(character)} as in {word}" }
   "Ask about character {at + 1}: is it {name}?"
