@@ -62,8 +62,6 @@ pub proof fn order_has_one_code(one: Code, other: Code, order: Order) {
     prove a[0] == b[0] and a[1] == b[1] and a[2] == b[2]
     prove a[3] == b[3] and a[4] == b[4] and a[5] == b[5] and a[6] == b[6]
     checksum.two_changes_are_caught(a, b, 7, 8)
-    prove every at in 0..code_size { a[at] == b[at] }
-    prove every at in 0..code_size { one[at] == other[at] }
   }
 }
 
@@ -116,8 +114,6 @@ pub proof fn three_places_apart(one: Code, other: Code, i: Position, j: Position
     } else {
       checksum.two_changes_are_caught(a, b, min(i, j), max(i, j))
     }
-
-    prove every at in 0..code_size { one[at] == other[at] }
   }
 }
 

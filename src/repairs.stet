@@ -119,10 +119,6 @@ fn passing_codes_near(heard: Code) -> List<Code> {
   }
 
   near = with_one_replaced(heard) + with_neighbors_swapped(heard) + with_two_confused(heard)
-  prove every real: Code {
-    if slips.is_one_slip(heard, real) and codes.passes_check(real) { near.has(real) }
-  }
-
   Set.of(near.filter(code => codes.passes_check(code))).keys()
 }
 

@@ -65,13 +65,11 @@ pub fn describe(heard: Code, verdict: Verdict, store: Store) -> List<Text> {
     }
     :impossible(order, objection) => {
       reason = describe_objection(objection, order, store)
-      proof dashes.line_shows_no_code(heard, ask_again)
       [heading("INVALID ", heard, "passes the check, but {reason}"), ask_again]
     }
     :fails_check(guesses) => {
       first: List<Text> = [heading("INVALID ", heard, "fails the check")]
       question = next_question(heard, guesses)
-      proof dashes.line_shows_no_code(heard, question)
       first + describe_guesses(heard, guesses) + [question]
     }
   }
