@@ -21,6 +21,6 @@
 - A code that's written out in full is read as written, even if a group spells TEN or BEE. Among spoken words, such a group is read as a word, and an unknown word of four letters or more is refused.
 - A code with too few or too many characters is refused with what was heard, and isn't repaired.
 - A code that passes the check but names an impossible order is invalid, and gets no guesses, since any other code is at least three characters away.
-- Of two equally likely guesses, the newer order comes first.
+- Of two equally likely guesses, the newer order comes first: the later date, or on one date, the higher sequence number.
 - Positions count from 1, and leave out the dashes.
 - Warehouse 0 exists only if `--warehouses` lists it, so that 000-000-000 isn't valid by default.

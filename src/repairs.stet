@@ -36,10 +36,14 @@ pub spec fn is_ranked(guesses: [Guess]) -> Bool {
 
 spec fn may_precede(above: Guess, below: Guess) -> Bool {
   if above.likelihood == below.likelihood {
-    not above.order.date.is_before(below.order.date)
+    not is_newer(below.order, above.order)
   } else {
     above.likelihood > below.likelihood
   }
+}
+
+spec fn is_newer(one: Order, other: Order) -> Bool {
+  one.date.is_after(other.date) or (one.date == other.date and one.sequence > other.sequence)
 }
 
 pub fn guesses_for(heard: Code, store: Store) -> List<Guess> {
@@ -49,7 +53,9 @@ pub fn guesses_for(heard: Code, store: Store) -> List<Guess> {
   claim is_ranked(result)
 
   guesses = passing_codes_near(heard).filter_map(code => guess_of(code, heard, store))
-  guesses.sorted_by(guess => (-guess.likelihood, -guess.order.date.day_number()))
+  guesses.sorted_by(
+    guess => (-guess.likelihood, -guess.order.date.day_number(), -guess.order.sequence)
+  )
 }
 
 // Of the positions that the best guess changes, this picks the one that the guesses doubt most. Any

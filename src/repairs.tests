@@ -127,3 +127,10 @@ test "the question is about the position that most guesses doubt" {
   guesses = guesses_for(heard, widest_store())
   if guesses.size > 1 { expect position_to_ask(heard, guesses) == 8 }
 }
+
+test "in a tie on one date, the higher sequence number comes first" {
+  guesses = guesses_for(code("2MN-38Z-3EZ"), Store { ..widest_store(), today: date("2027-01-07") })
+  expect guesses.map(guess => guess.order.sequence) == [8466, 8094]
+  expect guesses[0].likelihood == guesses[1].likelihood
+  expect guesses[0].order.date == guesses[1].order.date
+}
