@@ -51,18 +51,28 @@ Codes use 31 characters: the digits, and the letters apart from I, L, O, Q and U
 A repair supposes one wrong character, one swap of neighbors, or two characters that are both confusable. The table of confusable characters is in src/slips.stet. Its weights are estimates, and weren't measured on real calls.
 
 ## What's proved, and what's tested
-These are proved, of the nine characters that were heard:
+The proofs begin once the options have been read, and what was said has become nine characters. They end at what's printed. These are proved:
 
-- An order's code decodes to that order.
+- An order's code decodes to that order, so no two orders share one.
+- `issue` prints the code of any possible order whose date a code can hold, and refuses every other.
 - Any one or two wrong characters, or a swap of unequal neighbors, fail the check.
-- A repair is offered only if it passes the check and names a possible date and warehouse.
 - A code is judged valid exactly when it's the unchanged code of a possible order. The report on any other begins with INVALID.
-- Each line in the list of repairs begins with GUESS.
+- A repair is offered only if it passes the check and names a possible date and warehouse.
+- After one wrong character or one swap in a possible order's code, that code is among the guesses.
+- Guesses are listed by their weight, and the newer order comes first in a tie.
+- If there's a guess, the question is about a position that the best one changes, and no guess with another code has the same character there.
+- The VALID line shows the code that was heard, and its order. Each guess has a line that begins with GUESS, its rank, its code and its order.
+- Only a GUESS line shows a code, written with its dashes, that passes the check and isn't the one that was heard. The only other line that draws on the guesses is the question, which is made from one position and one character.
+- `explain` prints that whole report, and nothing else, to standard output.
+- Judging a code never panics, if Stet's library works as it says. The claims on the report and on `issue` cover the calls that don't panic.
 
 These are only tested:
 
-- Reading written and spoken forms, the options and the local date.
-- That the real code is among the guesses after one wrong character or one swap. The search is also compared with a brute-force one.
-- The ranking, and that the question tells the best guess from all the others.
-- That `issue` refuses an impossible order.
-- The rest of the wording, the printing and the exit codes.
+- Reading written and spoken forms, and the words for saying a code back. Every word is checked against a separate list.
+- The table of confusable characters, each guess's weight, and finding the repairs of two confusable or missed characters. These are compared with a brute-force model that shares no code or table with the program (src/model.tests). A change to the table has to be made in both.
+- That no guess is listed twice, and that the question picks the most doubted of the best guess's positions.
+- That the layout and the checksum's weights are those in the table above.
+- Reading the options and the local date, the defaults, and passing them to the commands.
+- The wording of what a guess supposes, of the question and of the refusals, and the program's exit codes.
+
+One thing is checked at run time: a code that's about to be written out is ASCII. Any other character has been refused by then.
