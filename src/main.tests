@@ -100,6 +100,15 @@ test "explain says why it can't make out a code" with scenarios {
   })
 }
 
+test "speech with a character left out is refused, even if it has nine letters" with scenarios {
+  with_tool(() => {
+    // 2MN-30E-8EM is an order's code.
+    expect ordercode("explain 2MN 30E 8 em")
+      == refused(`a code has 9 characters, but "2MN30E8M" has 8`)
+    expect ordercode("explain B as in boy 7") == refused(`a code has 9 characters, but "B7" has 2`)
+  })
+}
+
 test "a repair is labeled as a guess, even when it's the only one" with scenarios {
   with_tool(() => {
     expect ordercode("explain 2MN-318-TKD") == printed(1, """
