@@ -119,3 +119,58 @@ test "a NATO word confirms its own letter, and contradicts every other" {
     }
   }
 }
+
+data Phrase { said: Text, meaning: Text }
+
+// Every word above, and every other form that speech can take.
+fn all_phrases() -> List<Phrase> {
+  var phrases: List<(Text, Text)> = [
+    ("double 7", "77"),
+    ("triple B", "BBB"),
+    ("treble 2", "222"),
+    ("B as in boy", "B"),
+    ("B for boy", "B"),
+    ("B like boy", "B"),
+    ("sixty-one", "61"),
+    ("dash", ""),
+    ("hyphen", ""),
+  ]
+  for at, word in radio_words {
+    phrases.push((word, "{Char(characters[at])}".replace("O", "0")))
+  }
+
+  for (word, character) in other_words { phrases.push((word, "{Char(character)}")) }
+  for (word, number) in number_words { phrases.push((word, "{number}")) }
+  phrases.map(((said, meaning)) => Phrase { said, meaning })
+}
+
+// Nine characters make a code, and any other number is refused with what was heard.
+fn expect_heard_as(said: Str, meaning: Str) {
+  heard = speech.hear(said) catch unclear {
+    expect unclear is :wrong_size(text) and text.replace("O", "0") == meaning
+    expect meaning.size != 9
+    return
+  }
+
+  expect heard.utf8() == meaning
+}
+
+test "a phrase means the same, however many characters come before and after it" {
+  phrases = all_phrases()
+  phrase = phrases[each(0..phrases.size)]
+  for before_size in 0..=9 {
+    for after_size in 0..=9 - before_size {
+      before = "2".repeat(before_size)
+      after = "8".repeat(after_size)
+      said = "{before} {phrase.said} {after}"
+
+      // Three groups of three are a written code, whatever they spell.
+      groups = said.replace("-", " ").upper_ascii().words().map(group => copy group)
+      if groups.map(group => group.size) == [3, 3, 3] {
+        expect_heard_as(said, groups.join("").replace("O", "0"))
+      } else {
+        expect_heard_as(said, before + phrase.meaning + after)
+      }
+    }
+  }
+}
