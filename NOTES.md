@@ -18,7 +18,8 @@
 - "Double U" is W. "For" brings in an example, and never means 4.
 - An example that contradicts its character, as in "B as in dog", is refused, so that the agent asks.
 - "Twenty three" is 23, while "twenty 3" is 203.
-- A code that's written out in full is read as written, even if a group spells TEN or BEE. Among spoken words, such a group is read as a word, and an unknown word of four letters or more is refused.
+- Three groups of three are read as written, even if a group spells TEN or BEE. In any other layout, a known word is read as speech.
+- An unknown word of four letters or more is refused, unless just nine characters were typed. A shorter one is read as written.
 - A code with too few or too many characters is refused with what was heard, and isn't repaired.
 - A code that passes the check but names an impossible order is invalid, and gets no guesses, since any other code is at least three characters away.
 - Of two equally likely guesses, the newer order comes first: the later date, or on one date, the higher sequence number.

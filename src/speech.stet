@@ -16,7 +16,7 @@ pub type Unclear =
 
 pub fn hear(said: Str) -> Code {
   words = words_of(said)
-  heard = if is_written(words) { words.join("") } else { transcribe(words) }
+  heard = if is_as_printed(words) { words.join("") } else { transcribe(words) }
   if heard.size != code_size { fail Unclear.wrong_size(heard) }
 
   var code: Code = [0; code_size]
@@ -41,27 +41,22 @@ fn say_group(group: [u8]) -> Text {
   words.join(" ")
 }
 
-// A written code may have a group that spells a word, such as TEN or BEE. A whole spoken code takes
-// more than nine letters, but part of one may not, as in "2MN 31 five".
-fn is_written(words: [Text]) -> Bool {
-  words.sum(word => word.size) == code_size
-    and not words.any(word => word.size > codes.group_size and is_spoken_word(word))
+// A code as it's printed may have a group that spells a word, such as TEN or BEE. In any other
+// layout, a word that's known is speech.
+fn is_as_printed(words: [Text]) -> Bool {
+  has_code_size(words) and words.all(word => word.size == codes.group_size)
 }
 
-fn is_spoken_word(word: Str) -> Bool {
-  word is "DOUBLE" | "TRIPLE" | "TREBLE"
-    or vocabulary.character_named(word) is not none
-    or vocabulary.number_named(word) is not none
-}
+fn has_code_size(words: [Text]) -> Bool { words.sum(word => word.size) == code_size }
 
 fn transcribe(words: [Text]) -> Text {
-  var listener = Listener { words }
+  var listener = Listener { words, may_be_all_written: has_code_size(words) }
   while not listener.words.is_empty() { listener.hear_phrase() }
   listener.heard
 }
 
 // Holds the words that remain, and the characters that the earlier ones stood for.
-type Listener { words: [Text], heard: Text = "" }
+type Listener { words: [Text], may_be_all_written: Bool, heard: Text = "" }
 
 fn Listener.hear_phrase(edit self) {
   if @accept(["DASH"]) or @accept(["HYPHEN"]) { return }
@@ -97,12 +92,12 @@ fn Listener.hear_repeated(edit self, times: Int) {
   for _ in 0..times { @heard.push_char(Char(character)) }
 }
 
-// A run of letters that's longer than a group is more likely a mistyped word than part of a code.
+// A run of letters that's longer than a group is more likely a mistyped word than part of a code,
+// unless the whole code is written out.
 fn Listener.hear_written_group(edit self) {
   word = @next_word()
-  if word.size > codes.group_size and word.bytes.all(byte => byte.is_letter()) {
-    fail Unclear.unknown_word(word)
-  }
+  is_long_word = word.size > codes.group_size and word.bytes.all(byte => byte.is_letter())
+  if is_long_word and not @may_be_all_written { fail Unclear.unknown_word(word) }
 
   @heard.add(word)
 }

@@ -43,9 +43,16 @@ test "spoken and written parts mix" {
   expect hear("2MN 318 TK sevn") fails :unknown_word("SEVN")
 }
 
-test "a written code is never read as words" {
-  written = each("TEN-BEE-KAY", "2MX-RAY-ZED", "2MN DASH EM")
-  expect hear(written) == code(written.replace(" ", ""))
+test "a code in three groups of three is never read as words" {
+  written = each("TEN-BEE-KAY", "2MX-RAY-ZED", "2mn ten for")
+  expect hear(written) == code(written.upper_ascii().replace(" ", "").replace("O", "0"))
+}
+
+test "a written code can be split anywhere, if no part is a word" {
+  written = "2MNKCDTKB"
+  var said = ""
+  for character in written.chars { said.add("{character}{each("", " ")}") }
+  expect hear(said) == code(written)
 }
 
 test "part of a spoken code isn't read as a written one" {
@@ -53,6 +60,7 @@ test "part of a spoken code isn't read as a written one" {
   expect hear("seven nine") fails :wrong_size("79")
   expect hear("2M double 7") fails :wrong_size("2M77")
   expect hear(each("2M triple 7", "2M treble 7")) fails :wrong_size("2M777")
+  expect hear("2MN DASH EM") fails :wrong_size("2MNM")
   expect hear("2MN twelve") fails :wrong_size("2MN12")
 }
 
