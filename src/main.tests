@@ -66,6 +66,15 @@ test "explain decodes a valid code" with scenarios {
   })
 }
 
+test "a number that ends a group doesn't run on into the next" with scenarios {
+  with_tool(() => {
+    expect ordercode("explain two em en, three twenty, five F two") == printed(0, """
+      VALID 2MN-320-5F2: date 2027-01-07, warehouse 3, sequence 1927
+      Say: two Mike November, three two zero, five Foxtrot two
+      """)
+  })
+}
+
 test "a code that passes the check is still invalid if its order is impossible" with scenarios {
   with_tool(() => {
     expect ordercode("--warehouses 1,2 explain 2MN-318-TKB") == printed(1, """
