@@ -174,3 +174,14 @@ test "a phrase means the same, however many characters come before and after it"
     }
   }
 }
+
+test "phrases with a pause between them each keep their own meaning" {
+  // "X" and "RAY" would be one word without the pause.
+  phrases = all_phrases() + ["X", "RAY", "5"].map(group => Phrase { said: group, meaning: group })
+  pause = each(", ", ",", ". ", "; ", " - ", " \u{2013} ", "\u{2014}")
+  for first in phrases {
+    for second in phrases {
+      expect_heard_as("2 {first.said}{pause}{second.said}", "2{first.meaning}{second.meaning}")
+    }
+  }
+}
