@@ -17,7 +17,7 @@
 - The letter O, "oh" and "Oscar" are read as zero, which isn't a repair. I, L, Q and U fail the check, and get guesses.
 - "Double U" is W. "For" brings in an example, and never means 4.
 - An example that contradicts its character, as in "B as in dog", is refused, so that the agent asks.
-- "Twenty three" is 23, while "twenty 3" is 203.
+- "Twenty three" and "twenty-three" are 23, while "twenty 3" is 203. A pause ends a number, so "twenty, three" is 203 too. A pause is a comma, a period, a semicolon, an em dash, or any dash beside a space.
 - Three groups of three are read as written, even if a group spells TEN or BEE. In any other layout, a known word is read as speech.
 - An unknown word of four letters or more is refused, unless just nine characters were typed. A shorter one is read as written.
 - A code with too few or too many characters is refused with what was heard, and isn't repaired.

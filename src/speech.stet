@@ -14,9 +14,17 @@ pub type Unclear =
   | conflicting_example(character: u8, example: Text)
   | wrong_size(heard: Text)
 
+// The text is in capitals.
+type Word { text: Text, follows_pause: Bool }
+
 pub fn hear(said: Str) -> Code {
   words = words_of(said)
-  heard = if is_as_printed(words) { words.join("") } else { transcribe(words) }
+  heard = if is_as_printed(words) {
+    words.map(word => word.text).join("")
+  } else {
+    transcribe(words)
+  }
+
   if heard.size != code_size { fail Unclear.wrong_size(heard) }
 
   var code: Code = [0; code_size]
@@ -43,20 +51,20 @@ fn say_group(group: [u8]) -> Text {
 
 // A code as it's printed may have a group that spells a word, such as TEN or BEE. In any other
 // layout, a word that's known is speech.
-fn is_as_printed(words: [Text]) -> Bool {
-  has_code_size(words) and words.all(word => word.size == codes.group_size)
+fn is_as_printed(words: [Word]) -> Bool {
+  has_code_size(words) and words.all(word => word.text.size == codes.group_size)
 }
 
-fn has_code_size(words: [Text]) -> Bool { words.sum(word => word.size) == code_size }
+fn has_code_size(words: [Word]) -> Bool { words.sum(word => word.text.size) == code_size }
 
-fn transcribe(words: [Text]) -> Text {
+fn transcribe(words: [Word]) -> Text {
   var listener = Listener { words, may_be_all_written: has_code_size(words) }
   while not listener.words.is_empty() { listener.hear_phrase() }
   listener.heard
 }
 
 // Holds the words that remain, and the characters that the earlier ones stood for.
-type Listener { words: [Text], may_be_all_written: Bool, heard: Text = "" }
+type Listener { words: [Word], may_be_all_written: Bool, heard: Text = "" }
 
 fn Listener.hear_phrase(edit self) {
   if @accept(["DASH"]) or @accept(["HYPHEN"]) { return }
@@ -80,7 +88,7 @@ fn Listener.hear_phrase(edit self) {
 // that could end up labeled as valid.
 fn Listener.hear_example(edit self) {
   character = @heard.bytes.last() else fail Unclear.incomplete_example
-  example = @words.first() else fail Unclear.incomplete_example
+  example = @words.first()?.text else fail Unclear.incomplete_example
   named = @next_character() else @next_word()[0]
   if example[0] != character and zero_for_oh(named) != zero_for_oh(character) {
     fail Unclear.conflicting_example(character, example)
@@ -104,9 +112,9 @@ fn Listener.hear_written_group(edit self) {
 
 fn Listener.next_character(edit self) -> u8? {
   if @accept(["DOUBLE", "U"]) or @accept(["DOUBLE", "YOU"]) { return 'W' }
-  if @accept(["X", "RAY"]) { return 'X' }
+  if @continues_at(1) and @accept(["X", "RAY"]) { return 'X' }
 
-  word = try @words.first()
+  word = try @words.first()?.text
   character = if word.size == 1 { word[0] } else { try vocabulary.character_named(word) }
   @skip(1)
   character
@@ -114,11 +122,11 @@ fn Listener.next_character(edit self) -> u8? {
 
 // Takes a number from "ten" to "ninety nine".
 fn Listener.next_number(edit self) -> Int? {
-  number = try vocabulary.number_named(try @words.first())
+  number = try vocabulary.number_named(try @words.first()?.text)
   @skip(1)
   if number >= 20
-      and @words.first() is some(word)
-      and vocabulary.character_named(word) is some(unit)
+      and @continues_at(0)
+      and vocabulary.character_named(@words[0].text) is some(unit)
       and unit is '1'..='9' {
     @skip(1)
     return number + Int(unit - '0')
@@ -127,8 +135,13 @@ fn Listener.next_number(edit self) -> Int? {
   number
 }
 
+// There's a word here, with no pause before it.
+fn Listener.continues_at(self, at: Size) -> Bool {
+  at < @words.size and not @words[at].follows_pause
+}
+
 fn Listener.next_word(edit self) -> Text {
-  word = @words[0]
+  word = @words[0].text
   @skip(1)
   word
 }
@@ -136,7 +149,7 @@ fn Listener.next_word(edit self) -> Text {
 // Takes these words if they come next.
 fn Listener.accept(edit self, phrase: [Str]) -> Bool {
   for at, expected in phrase {
-    if at >= @words.size or @words[at] != expected { return false }
+    if at >= @words.size or @words[at].text != expected { return false }
   }
 
   @skip(phrase.size)
@@ -151,23 +164,31 @@ fn zero_for_oh(character: u8) -> u8 {
   if character == 'O' { '0' } else { character }
 }
 
-// Splits at spaces, dashes and other punctuation, and returns the words in capitals.
-fn words_of(said: Str) -> List<Text> {
-  var spaced = ""
-  for character in said.chars {
-    if character is 'a'..='z' | 'A'..='Z' | '0'..='9' or character == Char(missed) {
-      spaced.push_char(character)
-    } else if is_separator(character) {
-      spaced.push(' ')
-    } else {
-      fail Unclear.bad_character(character)
-    }
+// Splits at spaces, dashes and other punctuation.
+fn words_of(said: Str) -> List<Word> {
+  var plain = ""
+  for character in said.chars { plain.push_char(plain_form(character)) }
+
+  // A dash beside a space is a pause, while one as in "twenty-five" is a hyphen.
+  marked = plain.upper_ascii().replace(" -", ",").replace("- ", ",").replace("-", " ")
+  var words = List<Word>()
+  for clause in marked.split(',') {
+    for at, text in clause.words().list() { words.push(Word { text, follows_pause: at == 0 }) }
   }
 
-  spaced.upper_ascii().words().map(word => copy word)
+  words
 }
 
-// Pasted text may have no-break spaces and typographic dashes.
-fn is_separator(character: Char) -> Bool {
-  character.is_space() or character is '-' | ',' | '.' | ';' | '\u{a0}' | '\u{2010}'..='\u{2014}'
+// Turns a separator into a space, a dash or a comma. Pasted text may have no-break spaces and
+// typographic dashes.
+fn plain_form(character: Char) -> Char {
+  if character.is_space() { return ' ' }
+  if character == Char(missed) { return character }
+
+  match character {
+    'a'..='z' | 'A'..='Z' | '0'..='9' => character
+    '-' | '\u{2010}'..='\u{2013}' => '-'
+    ',' | '.' | ';' | '\u{2014}' => ','
+    else => fail Unclear.bad_character(character)
+  }
 }

@@ -37,6 +37,10 @@ test "numbers" {
   expect spoken("twenty 3, forty zero, fifty B, sixty") == "20340050B60"
 }
 
+test "a pause doesn't cut off a repeat or an example" {
+  expect spoken("double, seven. B, as in boy; D as in - dog, double, U") == "77BDW"
+}
+
 test "spoken and written parts mix" {
   expect hear("2MN dash double oh seven hyphen X-ray 4Z") == code("2MN007X4Z")
   expect hear("2MN3 one ? tkb") == code("2MN31?TKB")
@@ -71,7 +75,7 @@ test "a code is heard as it's written and as it's said" (order: Order) {
 }
 
 test "no run of words causes a panic" (picks: List<u8>) {
-  words = "double triple as in for dash U x ray twenty one ten ? 2MN boy".words().list()
+  words = "double triple as in for dash U x ray twenty one ten ? 2MN boy , -".words().list()
   _ = hear(picks.map(pick => words[pick % words.size]).join(" ")) catch _ { return }
 }
 
