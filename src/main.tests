@@ -40,6 +40,12 @@ test "a store that makes no sense is refused" with scenarios {
   })
 }
 
+test "a store can issue codes on its first day" with scenarios {
+  with_tool(() => {
+    expect ordercode("--since 2027-01-07 issue 3 1234") == CommandResult { stdout: "2MN-318-TKB\n" }
+  })
+}
+
 test "today is the local date" with scenarios {
   with_tool(() => {
     // These zones are 24 hours apart, so one of them is always on another date than UTC.
