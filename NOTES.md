@@ -4,6 +4,10 @@
 - **Does the store already have a code layout?** SPEC.md gives none, so this program defines one: nine characters, for dates from 2020 to 2101, warehouses 0 to 30 and sequence numbers 0 to 29,790. It can't change once customers hold codes.
 - **Which dates and warehouses are possible?** SPEC.md lists none, so options give them. Without options, they're 2020-01-01 to today, and warehouses 1 to 30.
 - **Who counts the orders?** We assume that the store's order system does. The command is given the sequence number and saves nothing, so the same order always gets the same code.
+- **Is "2MN 3MG ten" a written code, or a spoken one that's too short?** We read three groups of three as written, so that every issued code is accepted with spaces. This one is then valid, as 2MN-3MG-TEN, which breaks rule 5 if the customer meant 10. Reading it as written only when it has its dashes would stop that, but would refuse a few real codes that are typed with spaces.
+- **Should more of a customer's speech be understood?** "Three hundred" isn't. An example is one word, so in "Y as in yo-yo" or "N as in New York" the second is taken for more of the code. A `?` that touches a word, as in "kay?", makes it written characters. A whole code said in these ways is refused, and the agent has to retype it.
+- **Should more slips be repaired?** "Eighty" for "eighteen" isn't, nor is a `?` together with a swap or an unrelated wrong character. The agent may then see guesses that are all wrong. Repairing these would lengthen the list of guesses.
+- **Are all the machines in one time zone?** We assume so. If not, a code that's just been issued may be "after today" for an agent further west, and so invalid. Setting one TZ on every machine avoids that, as would allowing a day's grace.
 
 ## Rules that must always hold
 1. A code that I was issued reads back as my order, and no other order has it.

@@ -37,6 +37,8 @@ The exit code is 0 for a code that's issued or valid, 1 for an invalid code (wit
 - Examples: `B as in boy`, `B for boy`, `B like boy`
 - `?` for each of up to two characters that you didn't catch. Quote it for the shell.
 
+A comma keeps numbers apart: `twenty, three` is 203.
+
 ## The code
 Codes use 31 characters: the digits, and the letters apart from I, L, O, Q and U. Each field is a number in base 31.
 
@@ -68,11 +70,11 @@ The proofs begin once the options have been read, and what was said has become n
 
 These are only tested:
 
-- Reading written and spoken forms, and the words for saying a code back. Every word is checked against a separate list.
+- Reading written and spoken forms, and the words for saying a code back. Every word is checked against a separate list, in speech of every length up to a code's, and after every other word and a pause.
 - The table of confusable characters, each guess's weight, and finding the repairs of two confusable or missed characters. These are compared with a brute-force model that shares no code or table with the program (src/model.tests). A change to the table has to be made in both.
 - That no guess is listed twice, and that the question picks the most doubted of the best guess's positions.
 - That the layout and the checksum's weights are those in the table above.
 - Reading the options and the local date, the defaults, and passing them to the commands.
 - The wording of what a guess supposes, of the question and of the refusals, and the program's exit codes.
 
-One thing is checked at run time: a code that's about to be written out is ASCII. Any other character has been refused by then.
+Hearing and printing aren't proved free of panics. They keep a few checks at run time, such as that a code that's about to be written out is ASCII. Any other character has been refused by then.
