@@ -39,6 +39,11 @@ The exit code is 0 for a code that's issued or valid, 1 for an invalid code (wit
 
 A comma keeps numbers apart: `twenty, three` is 203.
 
+## Limits
+- **Three groups of three are read as written,** whatever they spell. So `2MN 3MG ten` is 2MN-3MG-TEN, even if the customer meant 10. In any other layout a known word is speech, so `2MN-3M-TEN` has only seven characters. Type such a code with no gaps.
+- **Some speech isn't understood.** "Three hundred" isn't. An example is one word, so in "Y as in yo-yo" or "N as in New York" the second is taken for more of the code. A `?` that touches a word, as in "kay?", makes it written characters. Retype a code that's said in these ways.
+- **All machines are assumed to be in one time zone.** Otherwise a code that's just been issued may be "after today", and so invalid, for an agent further west. Set the same TZ on every machine.
+
 ## The code
 Codes use 31 characters: the digits, and the letters apart from I, L, O, Q and U. Each field is a number in base 31.
 
