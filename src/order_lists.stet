@@ -1,0 +1,57 @@
+// The store's export of its real orders. Each line has a code, and may have a note after it.
+import ./codes { Code }
+
+// An order that has no note has an empty one here.
+pub data OrderList { notes: Map<Code, Text> }
+
+pub type Fault = not_utf8 | malformed | fails_check
+pub data BadLine { number: Int, fault: Fault }
+
+const blank = ascii_set(" \t")
+const byte_order_mark = "\u{feff}"
+
+pub fn parse(contents: [u8]) -> OrderList {
+  var notes = Map<Code, Text>(), number = 0
+  for line in (contents.strip_prefix(byte_order_mark) else contents).split('\n') {
+    number += 1
+    entry = line.trim()
+    if entry.is_empty() { continue }
+
+    (code, note) = parse_entry(entry) catch fault { fail BadLine { number, fault } }
+    _ = notes.get_or_insert(code, note)
+  }
+
+  OrderList { notes }
+}
+
+fn parse_entry(entry: [u8]) -> (Code, Text) {
+  text = entry.utf8() else fail Fault.not_utf8
+  code_end = text.find_in(blank) else text.size
+  code = parse_code(text[..code_end]) else fail Fault.malformed
+  if not codes.passes_check(code) { fail Fault.fails_check }
+  (code, text[text.skip(code_end, blank)..])
+}
+
+fn parse_code(written: [u8]) -> Code? {
+  var code: Code = match written {
+    [a, b, c, '-', d, e, f, '-', g, h, i] | [a, b, c, d, e, f, g, h, i] => [
+      a,
+      b,
+      c,
+      d,
+      e,
+      f,
+      g,
+      h,
+      i,
+    ]
+    else => return none
+  }
+
+  for edit character in code {
+    if not (character.is_letter() or character.is_digit()) { return none }
+    character = character.upper_ascii()
+  }
+
+  code
+}

@@ -1,0 +1,70 @@
+import ./codes { Order }
+import ./helpers { code }
+
+fn one_order(note: Str) -> OrderList {
+  OrderList { notes: Map.of_pairs([(code("2MN-318-TKB"), copy note)]) }
+}
+
+expect parse(each("", "\n", " \t\r\n\r\n", "\u{feff}")).notes.is_empty()
+
+test "a code is in either case, with or without its dashes" {
+  written = each("2MN-318-TKB", "2mn-318-tkb", "2MN318TKB", "2mN318tKb")
+  before = each("", " \t", "\r\n", "\u{feff}")
+  after = each("", "\n", " \t\r\n")
+  expect parse("{before}{written}{after}") == one_order("")
+}
+
+test "a note is the rest of its line, unchanged" {
+  note = each("Account 41", "Zoë  [two\tlamps]", "2MN-31K-PK3")
+  gap = each(" ", "\t", " \t ")
+  expect parse("2MN-318-TKB{gap}{note} \r\n") == one_order(note)
+}
+
+test "a repeated code keeps its first line, even if that has no note" {
+  expect parse("2mn318tkb first\n2MN-318-TKB second") == one_order("first")
+  expect parse("2MN-318-TKB\n2MN-318-TKB second") == one_order("")
+}
+
+test "the first bad line is refused, and blank lines are counted" {
+  malformed = each(
+    "2MN-318TKB",
+    "2MN318-TKB",
+    "2M-N318-TKB",
+    "2MN 318 TKB",
+    "2MN-318-T",
+    "2MN318TK",
+    "2MN318TKBB",
+    "2MN-318-TKB,Account",
+    "2MN-318-T?B",
+    "2MN318Té",
+    "2MN–318–TKB",
+  )
+  expect parse("2MN-318-TKB\r\n\r\n{malformed}\nbad") fails BadLine { number: 3, fault: :malformed }
+}
+
+expect parse(each("2MN-318-PKB", "2MN-3I8-TKB", "OOO-000-000")) fails BadLine {
+  number: 1,
+  fault: :fails_check,
+}
+
+expect parse(concat(["\n2MN-318-TKB Zo", [0xeb]])) fails BadLine { number: 2, fault: :not_utf8 }
+
+test "every order gets the note on its own first line" (orders: List<Order>) {
+  var contents = ""
+  for at, order in orders + orders.reversed() {
+    contents.add("{codes.grouped(codes.encode(order))} Account {at}\n")
+  }
+
+  notes = parse(contents).notes
+  expect orders.all(order => notes.has(codes.encode(order)))
+  for listed, note in notes {
+    expect orders.find_where(order => codes.encode(order) == listed) is some(at)
+      and note == "Account {at}"
+  }
+}
+
+test "no bytes cause a panic" (bytes: List<u8>) {
+  for start in ["", "2MN318TK", "2MN-318-TKB "] {
+    _ = parse(concat([start, bytes])) catch _ { continue }
+  }
+}
