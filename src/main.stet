@@ -5,6 +5,7 @@ import system
 import time { Date }
 import zone
 import ./codes { Order, Sequence, Warehouse }
+import ./order_lists { OrderList }
 import ./reports
 import ./speech
 import ./stores { Store }
@@ -15,6 +16,7 @@ data Options {
   warehouses: Text = "1-30",  // the warehouses that exist, such as 1-4,7
   since: Date = codes.first_date,  // the earliest possible date of an order
   today: Date?,  // the latest possible date of an order, if it isn't the local date
+  orders: cli.File?,  // for explain, a list of the store's real orders
   command: Command,
 }
 
@@ -32,6 +34,7 @@ Options is cli.Cli {
   warehouses as "--warehouses LIST",
   since as "--since DATE",
   today as "--today DATE",
+  orders as "--orders FILE",
   command as "COMMAND"
 }
 
@@ -56,6 +59,10 @@ fn main() -> u8 {
 }
 
 fn run(options: Options) -> u8 {
+  if options.command is :issue(_, _, _) and options.orders is not none {
+    fail Refusal { message: "--orders is only for explain" }
+  }
+
   store = store_of(options)
   match options.command {
     :issue(warehouse, sequence, Issue { date }) =>
@@ -70,7 +77,19 @@ fn store_of(options: Options) -> Store {
 
   today = options.today else local_date()
   if options.since.is_after(today) { fail Refusal { message: "--since is after today, {today}" } }
-  Store { since: options.since, today, warehouses }
+
+  orders: OrderList? = if options.orders is some(file) { read_orders(file.path()) } else { none }
+  Store { since: options.since, today, warehouses, orders }
+}
+
+fn read_orders(path: Path) -> OrderList {
+  contents = io.read(path) catch e {
+    fail Refusal { message: "can't read the list of orders: {e}" }
+  }
+
+  order_lists.parse(contents) catch line {
+    fail Refusal { message: reports.describe_bad_line(line) }
+  }
 }
 
 fn local_date() -> Date {
@@ -79,6 +98,8 @@ fn local_date() -> Date {
 }
 
 fn issue(store: Store, date: Date, warehouse: Warehouse, sequence: Sequence) -> u8 {
+  proved require store.orders is none
+
   claim succeeds
     == (codes.can_hold(date) and stores.is_possible(store, Order { date, warehouse, sequence }))
   claim if succeeds {

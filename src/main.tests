@@ -1,5 +1,5 @@
 // These tests run the real main on a simulated machine.
-import server/scenarios { CommandResult, run_command }
+import server/scenarios { CommandResult, run_command, write_file }
 
 fn with_tool(scene: fn()) { scenarios.run(main, autostart: false, scene) }
 
@@ -208,5 +208,88 @@ test "an unknown time zone is refused, unless today is given" with scenarios {
     expect unknown.exit_code == 2 and unknown.stdout == ""
     expect unknown.stderr.contains("Nowhere/Land")
     expect run_command("TZ=Nowhere/Land issue 3 1234 --today 2027-01-07").stdout == "2MN-318-TKB\n"
+  })
+}
+
+fn explain_with(orders: Str, arguments: Str) -> CommandResult {
+  write_file("orders.txt", orders)
+  ordercode("explain {arguments} --orders orders.txt")
+}
+
+test "a listed order is valid, and is shown with its note" with scenarios {
+  with_tool(() => {
+    orders = "\r\n  2mn318tkb\tAccount 41, two desk lamps \r\n2MN-318-TKB Account 99\r\n"
+    expect explain_with(orders, "two em en, three eighteen, TK B as in boy") == printed(0, """
+      VALID 2MN-318-TKB: date 2027-01-07, warehouse 3, sequence 1234 [Account 41, two desk lamps]
+      Say: two Mike November, three one eight, Tango Kilo Bravo
+      """)
+    expect explain_with("2MN-31K-PK3 Account 52\n2MN-318-TKB\n", "2MN-318-TKB")
+      == ordercode("explain 2MN-318-TKB")
+  })
+}
+
+test "an unlisted order is invalid, and gets no guesses" with scenarios {
+  with_tool(() => {
+    for orders in ["2MN-31K-PK3 Account 52\n", ""] {
+      expect explain_with(orders, "2MN-318-TKB") == printed(1, """
+        INVALID 2MN-318-TKB: passes the check, but it isn't in the list of orders
+        Ask for the whole code again.
+        """)
+    }
+  })
+}
+
+test "an impossible order gets the same answer, whether or not it's listed" with scenarios {
+  with_tool(() => {
+    for orders in ["2MN-318-TKB Account 41\n", ""] {
+      write_file("orders.txt", orders)
+      for options in [
+        "--today 2027-01-06",
+        "--today 2027-01-09 --since 2027-01-08",
+        "--today 2027-01-07 --warehouses 1,2",
+      ] {
+        for heard in ["2MN-318-TKB", "2MN-318-TKD"] {
+          expect run_command("--orders orders.txt {options} explain {heard}")
+            == run_command("{options} explain {heard}")
+        }
+      }
+    }
+  })
+}
+
+test "only listed guesses are offered, and the question is chosen from them" with scenarios {
+  with_tool(() => {
+    expect explain_with("2MN-318-TKB\n2MN-311-CEZ Account 63\n", "2MN-318-PKB") == printed(1, """
+      INVALID 2MN-318-PKB: fails the check
+      GUESS 1. 2MN-318-TKB: date 2027-01-07, warehouse 3, sequence 1234 (if character 7 is T, not P)
+      Ask about character 7: is it T as in Tango?
+      """)
+    expect explain_with("2MN-31K-PK3 Account 52\n", "2MN-318-PKB") == printed(1, """
+      INVALID 2MN-318-PKB: fails the check
+      GUESS 1. 2MN-31K-PK3: date 2027-01-07, warehouse 3, sequence 1572 (if character 6 is K, not 8, and character 9 is 3, not B) [Account 52]
+      Ask about character 6: is it K as in Kilo?
+      """)
+  })
+}
+
+test "a list with a bad line, or one that can't be read, is refused" with scenarios {
+  with_tool(() => {
+    expect explain_with("2MN-318-TKB Account 41\n\n2MN-318-PKB Account 52\n", "2MN-318-TKB")
+      == refused("line 3 of the list of orders has a code that fails the check")
+    expect explain_with("Code Customer\n", "2MN-318-TKB")
+      == refused("line 1 of the list of orders doesn't begin with a written code")
+
+    write_file("latin1.txt", concat(["2MN-318-TKB Zo", [0xeb]]))
+    expect ordercode("explain 2MN-318-TKB --orders latin1.txt")
+      == refused("line 1 of the list of orders isn't UTF-8 text")
+    expect ordercode("explain 2MN-318-TKB --orders lost.txt")
+      == refused(`can't read the list of orders: "lost.txt": no such file or folder`)
+  })
+}
+
+test "issue refuses a list of orders" with scenarios {
+  with_tool(() => {
+    write_file("orders.txt", "2MN-318-TKB\n")
+    expect ordercode("issue 3 1234 --orders orders.txt") == refused("--orders is only for explain")
   })
 }

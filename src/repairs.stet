@@ -6,24 +6,24 @@ import ./stores { Store }
 
 pub data Guess { code: Code, order: Order, slip: Slip, likelihood: Int }
 
-// The guess passes the check, and its code really names its order, which is a possible one.
+// The guess passes the check, and its code really names its order, which the store accepts.
 pub spec fn may_be_offered(guess: Guess, store: Store) -> Bool {
   codes.passes_check(guess.code)
     and codes.decode(guess.code) == guess.order
-    and stores.is_possible(store, guess.order)
+    and stores.accepts(store, guess.order)
 }
 
-// Every possible order whose code is one slip from what was heard has a guess.
+// Every accepted order whose code is one slip from what was heard has a guess.
 pub spec fn is_complete(guesses: [Guess], heard: Code, store: Store) -> Bool {
   every real: Code {
-    if slips.is_one_slip(heard, real) and names_possible_order(real, store) {
+    if slips.is_one_slip(heard, real) and names_accepted_order(real, store) {
       any guess in guesses { guess.code == real }
     }
   }
 }
 
-spec fn names_possible_order(code: Code, store: Store) -> Bool {
-  codes.decode(code) is some(order) and stores.is_possible(store, order)
+spec fn names_accepted_order(code: Code, store: Store) -> Bool {
+  codes.decode(code) is some(order) and stores.accepts(store, order)
 }
 
 // The likeliest guess comes first. Of two that tie, the newer order does, since callers mostly ask
@@ -107,7 +107,7 @@ fn guess_of(code: Code, heard: Code, store: Store) -> Guess? {
     guess.code == code and slips.explains(guess.slip, heard, code)
   }
 
-  claim if slips.is_one_slip(heard, code) and names_possible_order(code, store) {
+  claim if slips.is_one_slip(heard, code) and names_accepted_order(code, store) {
     result is not none
   }
 

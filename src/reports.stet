@@ -2,6 +2,7 @@
 import time
 import ./codes { Code, Order, Position, code_size, grouped, with_dashes }
 import ./dashes
+import ./order_lists { BadLine }
 import ./repairs { Guess }
 import ./speech { Unclear }
 import ./stores { Objection, Store }
@@ -29,13 +30,26 @@ spec fn guess_line_start(rank: Int, guess: Guess) -> [u8] {
     + " ("
 }
 
+spec fn note_text(code: Code, store: Store) -> [u8] {
+  if store.orders is some(list) and list.notes.get(code) is some(note) and note.size > 0 {
+    " [" + note.bytes + "]"
+  } else {
+    ""
+  }
+}
+
+spec fn is_guess_line(line: [u8], rank: Int, guess: Guess, store: Store) -> Bool {
+  line.starts_with(guess_line_start(rank, guess))
+    and line.ends_with(")" + note_text(guess.code, store))
+}
+
 // Returns the lines to print.
 pub fn describe(heard: Code, verdict: Verdict, store: Store) -> List<Text> {
   claim result.size > 0
   claim result[0].starts_with(if verdict is :valid(_) { "VALID " } else { "INVALID " })
   claim match verdict {
     :valid(order) => result.size == 2
-      and result[0] == valid_line(heard, order)
+      and result[0] == valid_line(heard, order) + note_text(heard, store)
       and result[1] == "Say: {speech.say(heard)}"
     :impossible(order, objection) => result.size == 2
       and result[0]
@@ -47,21 +61,26 @@ pub fn describe(heard: Code, verdict: Verdict, store: Store) -> List<Text> {
     :fails_check(guesses) => result.size == guesses.size + 2
       and result[0] == "INVALID " + with_dashes(heard) + ": fails the check"
       and (every index, guess in guesses {
-        result[index + 1].starts_with(guess_line_start(index + 1, guess))
+        is_guess_line(result[index + 1], index + 1, guess, store)
       })
       and result.last() == next_question(heard, guesses)
   }
 
-  // A repaired code never reaches the agent without its label.
+  // A repaired code never reaches the agent without its label. A note is the store's own text, and
+  // may mention any code.
   claim every line in result {
-    line.starts_with("GUESS ") or dashes.shows_no_code_but(heard, line)
+    line.starts_with("GUESS ")
+      or dashes.shows_no_code_but(heard, line)
+      or (verdict is :valid(order)
+        and line == valid_line(heard, order) + note_text(heard, store)
+        and dashes.shows_no_code_but(heard, valid_line(heard, order)))
   }
 
   match verdict {
     :valid(order) => {
       read_back = "Say: {speech.say(heard)}"
       proof dashes.line_shows_no_code(heard, read_back)
-      [heading("VALID ", heard, describe_order(order)), read_back]
+      [heading("VALID ", heard, describe_order(order)) + describe_note(heard, store), read_back]
     }
     :impossible(order, objection) => {
       reason = describe_objection(objection, order, store)
@@ -70,7 +89,7 @@ pub fn describe(heard: Code, verdict: Verdict, store: Store) -> List<Text> {
     :fails_check(guesses) => {
       first: List<Text> = [heading("INVALID ", heard, "fails the check")]
       question = next_question(heard, guesses)
-      first + describe_guesses(heard, guesses) + [question]
+      first + describe_guesses(heard, guesses, store) + [question]
     }
   }
 }
@@ -87,20 +106,25 @@ fn heading(label: Str, heard: Code, details: Str) -> Text {
 }
 
 // This is the only place where a repaired code is put into words.
-fn describe_guesses(heard: Code, guesses: [Guess]) -> List<Text> {
+fn describe_guesses(heard: Code, guesses: [Guess], store: Store) -> List<Text> {
   claim result.size == guesses.size
   claim every line in result { line.starts_with("GUESS ") }
-  claim every index, guess in guesses {
-    result[index].starts_with(guess_line_start(index + 1, guess))
-  }
+  claim every index, guess in guesses { is_guess_line(result[index], index + 1, guess, store) }
 
   var lines = List<Text>()
   for index, guess in guesses {
     details = "{describe_order(guess.order)} ({describe_slip(heard, guess)})"
-    lines.push("GUESS {index + 1}. {grouped(guess.code)}: {details}")
+    note = describe_note(guess.code, store)
+    lines.push("GUESS {index + 1}. {grouped(guess.code)}: {details}{note}")
   }
 
   lines
+}
+
+fn describe_note(code: Code, store: Store) -> Text {
+  claim result == note_text(code, store)
+
+  if store.note_for(code) is some(note) { " [{note}]" } else { "" }
 }
 
 // People count positions from 1.
@@ -153,6 +177,7 @@ pub fn describe_objection(objection: Objection, order: Order, store: Store) -> T
     :too_early => "{order.date} is before the earliest possible date, {store.since}"
     :in_the_future => "{order.date} is after today, {store.today}"
     :unknown_warehouse => "there is no warehouse {order.warehouse}"
+    :unlisted => "it isn't in the list of orders"
   }
 }
 
@@ -166,4 +191,14 @@ pub fn describe_unclear(unclear: Unclear) -> Text {
       "\"{Char(character)} as in {example}\" doesn't match, so ask which was meant"
     :wrong_size(heard) => "a code has {code_size} characters, but \"{heard}\" has {heard.size}"
   }
+}
+
+pub fn describe_bad_line(line: BadLine) -> Text {
+  fault = match line.fault {
+    :not_utf8 => "isn't UTF-8 text"
+    :malformed => "doesn't begin with a written code"
+    :fails_check => "has a code that fails the check"
+  }
+
+  "line {line.number} of the list of orders {fault}"
 }

@@ -1,24 +1,38 @@
-// Which dates and warehouses are possible for a store's orders.
+// Which dates and warehouses are possible for a store's orders, and which orders were placed.
 import time { Date }
-import ./codes { Order, Warehouse }
+import ./codes { Code, Order, Warehouse }
+import ./order_lists { OrderList }
 
-pub data Store { since: Date, today: Date, warehouses: List<Warehouse> }
+pub data Store { since: Date, today: Date, warehouses: List<Warehouse>, orders: OrderList? = none }
 
-pub type Objection = too_early | in_the_future | unknown_warehouse
+pub type Objection = too_early | in_the_future | unknown_warehouse | unlisted
 
 // Says why the order can't be one of this store's, or returns none if it can.
 pub fn Store.objection_to(self, order: Order) -> Objection? {
-  claim (result is none) == is_possible(self, order)
+  claim (result is none) == accepts(self, order)
+  claim if result == :unlisted { is_possible(self, order) }
 
   if order.date.is_before(@since) { return :too_early }
   if order.date.is_after(@today) { return :in_the_future }
   if not @warehouses.has(order.warehouse) { return :unknown_warehouse }
+  if @orders is some(list) and not list.notes.has(codes.encode(order)) { return :unlisted }
   none
 }
 
 pub spec fn is_possible(store: Store, order: Order) -> Bool {
   store.since.day_number() <= order.date.day_number() <= store.today.day_number()
     and store.warehouses.has(order.warehouse)
+}
+
+// The order is possible, and if there's a list, it's listed.
+pub spec fn accepts(store: Store, order: Order) -> Bool {
+  is_possible(store, order)
+    and if store.orders is some(list) { list.notes.has(codes.encode(order)) }
+}
+
+pub fn Store.note_for(self, code: Code) -> Text? {
+  note = try (try @orders).notes.get(code)
+  if note.is_empty() { none } else { note }
 }
 
 // Reads a list of numbers and ranges, such as "1-4,7".

@@ -13,7 +13,7 @@ pub fn judge(heard: Code, store: Store) -> Verdict {
   claim never panics  // A panic would get past all the other claims.
   claim (result is :fails_check(_)) == not codes.passes_check(heard)
   claim (result is :valid(_))
-    == (codes.decode(heard) is some(order) and stores.is_possible(store, order))
+    == (codes.decode(heard) is some(order) and stores.accepts(store, order))
 
   // An order is never called valid unless the customer gave exactly its code.
   claim if result is :valid(order) { codes.encode(order) == heard }
@@ -38,7 +38,7 @@ pub fn judge(heard: Code, store: Store) -> Verdict {
 
 // One slip never costs a customer their order, or passes for someone else's.
 pub proof fn real_code_is_guessed(order: Order, heard: Code, store: Store) {
-  require stores.is_possible(store, order)
+  require stores.accepts(store, order)
   require slips.is_one_slip(heard, codes.encode(order))
 
   claim judge(heard, store) is :fails_check(guesses)
