@@ -293,3 +293,69 @@ test "issue refuses a list of orders" with scenarios {
     expect ordercode("issue 3 1234 --orders orders.txt") == refused("--orders is only for explain")
   })
 }
+
+test "listed orders that are two slips away are ranked by their weights" with scenarios {
+  with_tool(() => {
+    orders = "2M5-381-TRB Account 17\n2MN-361-TNB\n2MN-318-TKB Account 41\n"
+    expect explain_with(orders, "2MN 381 T?B") == printed(1, """
+      INVALID 2MN-381-T?B: fails the check
+      GUESS 1. 2MN-318-TKB: date 2027-01-07, warehouse 3, sequence 1234 (if characters 5 and 6 were swapped, and character 8 is K) [Account 41]
+      GUESS 2. 2MN-361-TNB: date 2027-01-07, warehouse 3, sequence 5822 (if character 5 is 6, not 8, and character 8 is N)
+      GUESS 3. 2M5-381-TRB: date 2026-12-22, warehouse 3, sequence 7744 (if character 3 is 5, not N, and character 8 is R) [Account 17]
+      Ask about character 5: is it the number one?
+      """)
+  })
+}
+
+test "an order that's two slips away isn't offered if it's impossible" with scenarios {
+  with_tool(() => {
+    orders = "2MN-318-TKB Account 41\n2MN-V81-TTB Account 85\n"
+    expect explain_with(orders, "2MN 381 T?B --warehouses 1-4") == printed(1, """
+      INVALID 2MN-381-T?B: fails the check
+      GUESS 1. 2MN-318-TKB: date 2027-01-07, warehouse 3, sequence 1234 (if characters 5 and 6 were swapped, and character 8 is K) [Account 41]
+      Ask about character 5: is it the number one?
+      """)
+  })
+}
+
+test "two slips are described in position order" with scenarios {
+  with_tool(() => {
+    for (heard, supposition) in [
+      ("4MN-318-TK7", "if character 1 is 2, not 4, and character 9 is B, not 7"),
+      ("4MN-318-TBK", "if character 1 is 2, not 4, and characters 8 and 9 were swapped"),
+      ("M23-N18-TKB", "if characters 1 and 2 were swapped, and characters 3 and 4 were swapped"),
+    ] {
+      expect explain_with("2MN-318-TKB", heard).stdout.lines()[1]
+        == "GUESS 1. 2MN-318-TKB: date 2027-01-07, warehouse 3, sequence 1234 ({supposition})"
+    }
+  })
+}
+
+test "orders that are two slips away are only offered if no likely guess is left" with scenarios {
+  with_tool(() => {
+    orders = "2MN-418-TYJ\n2MN-318-TKB\n"
+    expect explain_with(orders, "2MN-418-TKB") == printed(1, """
+      INVALID 2MN-418-TKB: fails the check
+      GUESS 1. 2MN-318-TKB: date 2027-01-07, warehouse 3, sequence 1234 (if character 4 is 3, not 4)
+      Ask about character 4: is it the number three?
+      """)
+    expect explain_with(orders, "2MN-418-TKB --warehouses 4") == printed(1, """
+      INVALID 2MN-418-TKB: fails the check
+      GUESS 1. 2MN-418-TYJ: date 2027-01-07, warehouse 4, sequence 1234 (if character 8 is Y, not K, and character 9 is J, not B)
+      Ask about character 8: is it Y as in Yankee?
+      """)
+  })
+}
+
+test "a tie between warehouses doesn't depend on the order of the list" with scenarios {
+  with_tool(() => {
+    for orders in ["2MN-418-TYJ\n2MN-518-T8T", "2MN-518-T8T\n2MN-418-TYJ"] {
+      expect explain_with(orders, "2MN-?18-TYT") == printed(1, """
+        INVALID 2MN-?18-TYT: fails the check
+        GUESS 1. 2MN-518-T8T: date 2027-01-07, warehouse 5, sequence 1234 (if character 4 is 5, and character 8 is 8, not Y)
+        GUESS 2. 2MN-418-TYJ: date 2027-01-07, warehouse 4, sequence 1234 (if character 4 is 4, and character 9 is J, not T)
+        Ask about character 4: is it the number five?
+        """)
+    }
+  })
+}

@@ -114,3 +114,53 @@ pub fn doubt(at: Int, heard: Code, repairs: Map<Code, Int>) -> Int {
 
   total
 }
+
+// One way to get from what was heard to a code.
+pub data Account { weight: Int, words: Text }
+
+// One slip, which covers the positions from `start` up to `end`.
+data Step { start: Int, end: Int, account: Account }
+
+// Each slip that could be undone on the way to the code, by position, and with a swap first.
+fn steps_toward(heard: [u8], meant: Code) -> List<Step> {
+  var steps = List<Step>()
+  for at in 0..9 {
+    if heard[at] == meant[at] { continue }
+    if at < 8 and heard[at] == meant[at + 1] and heard[at + 1] == meant[at] {
+      words = "characters {at + 1} and {at + 2} were swapped"
+      steps.push(Step { start: at, end: at + 2, account: Account { weight: 50, words } })
+    }
+
+    var words = "character {at + 1} is {Char(meant[at])}"
+    if heard[at] != '?' { words.add(", not {Char(heard[at])}") }
+    weight = chance(heard[at], meant[at])
+    steps.push(Step { start: at, end: at + 1, account: Account { weight, words } })
+  }
+
+  steps
+}
+
+fn undo(step: Step, heard: [u8], meant: Code) -> List<u8> {
+  concat([heard[..step.start], meant[step.start..step.end], heard[step.end..]])
+}
+
+// Tries every slip, and then every two that share no position.
+pub fn account_of(heard: [u8], meant: Code) -> Account? {
+  steps = steps_toward(heard, meant)
+  for only in steps {
+    if undo(only, heard, meant) == meant { return only.account }
+  }
+
+  for first in steps {
+    for second in steps {
+      if first.end <= second.start and undo(second, undo(first, heard, meant), meant) == meant {
+        return Account {
+          weight: first.account.weight * second.account.weight,
+          words: "{first.account.words}, and {second.account.words}",
+        }
+      }
+    }
+  }
+
+  none
+}

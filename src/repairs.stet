@@ -52,7 +52,24 @@ pub fn guesses_for(heard: Code, store: Store) -> List<Guess> {
   claim is_complete(result, heard, store)
   claim is_ranked(result)
 
-  guesses = passing_codes_near(heard).filter_map(code => guess_of(code, heard, store))
+  ranked(
+    passing_codes_near(heard)
+      .filter_map(code => guess_of(code, try slips.between(heard, code), heard, store))
+  )
+}
+
+// Searches the list of orders for slips that the check alone couldn't narrow down.
+pub fn wider_guesses_for(heard: Code, store: Store) -> List<Guess> {
+  list = store.orders else return []
+  guesses = list.notes.keys()
+    .filter_map(code => guess_of(code, try slips.two_between(heard, code), heard, store))
+
+  // Orders from two warehouses can tie in every way. As in `guesses_for`, the one with the earlier
+  // change then comes first, wherever it is in the list.
+  ranked(guesses.sorted_by(guess => slips.differences(heard, guess.code)))
+}
+
+fn ranked(guesses: [Guess]) -> List<Guess> {
   guesses.sorted_by(
     guess => (-guess.likelihood, -guess.order.date.day_number(), -guess.order.sequence)
   )
@@ -92,29 +109,30 @@ pub proof fn question_singles_out_best(heard: Code, store: Store, rival: Guess) 
 // The slip's other position, if it has two.
 spec fn other_position(slip: Slip, at: Position) -> Position {
   match slip {
-    :wrong(only) => only
     :swapped(i, j) | :two_wrong(i, j) => if i == at { j } else { i }
+    else => at
   }
+}
+
+// Wider guesses may share a change, so this picks the first one that only the best guess makes.
+pub fn first_deciding_position(heard: Code, guesses: [Guess]) -> Position? {
+  best = try guesses.first()
+  slips.differences(heard, best.code)
+    .first_where(at => guesses[1..].all(rival => rival.code[at] != best.code[at]))
 }
 
 fn doubt_about(at: Position, heard: Code, guesses: [Guess]) -> Int {
   guesses.filter(guess => guess.code[at] != heard[at]).sum(guess => guess.likelihood)
 }
 
-fn guess_of(code: Code, heard: Code, store: Store) -> Guess? {
+fn guess_of(code: Code, slip: Slip, heard: Code, store: Store) -> Guess? {
   claim if result is some(guess) { may_be_offered(guess, store) }
-  claim if result is some(guess) {
-    guess.code == code and slips.explains(guess.slip, heard, code)
-  }
-
-  claim if slips.is_one_slip(heard, code) and names_accepted_order(code, store) {
-    result is not none
-  }
+  claim if result is some(guess) { guess.code == code and guess.slip == slip }
+  claim if names_accepted_order(code, store) { result is not none }
 
   order = try codes.decode(code)
   if store.objection_to(order) is not none { return none }
 
-  slip = try slips.between(heard, code)
   Guess { code, order, slip, likelihood: slip.likelihood(heard, code) }
 }
 

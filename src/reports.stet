@@ -58,12 +58,12 @@ pub fn describe(heard: Code, verdict: Verdict, store: Store) -> List<Text> {
           + ": passes the check, but "
           + describe_objection(objection, order, store)
       and result[1] == ask_again
-    :fails_check(guesses) => result.size == guesses.size + 2
+    :fails_check(guesses, asked) => result.size == guesses.size + 2
       and result[0] == "INVALID " + with_dashes(heard) + ": fails the check"
       and (every index, guess in guesses {
         is_guess_line(result[index + 1], index + 1, guess, store)
       })
-      and result.last() == next_question(heard, guesses)
+      and result.last() == next_question(guesses, asked)
   }
 
   // A repaired code never reaches the agent without its label. A note is the store's own text, and
@@ -86,9 +86,9 @@ pub fn describe(heard: Code, verdict: Verdict, store: Store) -> List<Text> {
       reason = describe_objection(objection, order, store)
       [heading("INVALID ", heard, "passes the check, but {reason}"), ask_again]
     }
-    :fails_check(guesses) => {
+    :fails_check(guesses, asked) => {
       first: List<Text> = [heading("INVALID ", heard, "fails the check")]
-      question = next_question(heard, guesses)
+      question = next_question(guesses, asked)
       first + describe_guesses(heard, guesses, store) + [question]
     }
   }
@@ -131,29 +131,36 @@ fn describe_note(code: Code, store: Store) -> Text {
 fn describe_slip(heard: Code, guess: Guess) -> Text {
   match guess.slip {
     :wrong(at) => "if {describe_change(heard, guess.code, at)}"
-    :swapped(i, j) => "if characters {i + 1} and {j + 1} were swapped"
+    :swapped(left, _) => "if {describe_swap(left)}"
     :two_wrong(i, j) =>
       "if {describe_change(heard, guess.code, i)}, and {describe_change(heard, guess.code, j)}"
+    :swapped_and_wrong(left, at) if left < at =>
+      "if {describe_swap(left)}, and {describe_change(heard, guess.code, at)}"
+    :swapped_and_wrong(left, at) =>
+      "if {describe_change(heard, guess.code, at)}, and {describe_swap(left)}"
+    :two_swaps(i, j) => "if {describe_swap(i)}, and {describe_swap(j)}"
   }
 }
+
+fn describe_swap(left: Position) -> Text { "characters {left + 1} and {left + 2} were swapped" }
 
 fn describe_change(heard: Code, meant: Code, at: Position) -> Text {
   change = "character {at + 1} is {Char(meant[at])}"
   if heard[at] == speech.missed { change } else { "{change}, not {Char(heard[at])}" }
 }
 
-fn next_question(heard: Code, guesses: [Guess]) -> Text {
+fn next_question(guesses: [Guess], asked: Position?) -> Text {
   claim dashes.has_no_code_dash(result)
 
   // It gives away just one character of a guess, so it can't spell one out in words either.
   claim result
-    == if repairs.position_to_ask(heard, guesses) is some(asked) {
-      question_about(asked, guesses[0].code[asked])
+    == if asked is some(position) {
+      question_about(position, guesses[0].code[position])
     } else {
       ask_again
     }
 
-  at = repairs.position_to_ask(heard, guesses) else return ask_again
+  at = asked else return ask_again
   question_about(at, guesses[0].code[at])
 }
 

@@ -39,7 +39,12 @@ pub fn is_confusable(heard: u8, meant: u8) -> Bool {
   heard != meant and likeness(heard, meant) is not :unrelated
 }
 
-pub type Slip = wrong(Position) | swapped(Position, Position) | two_wrong(Position, Position)
+pub type Slip =
+  | wrong(Position)
+  | swapped(Position, Position)
+  | two_wrong(Position, Position)
+  | swapped_and_wrong(left: Position, wrong: Position)
+  | two_swaps(first_left: Position, second_left: Position)
 
 pub spec fn is_wrong_at(heard: Code, meant: Code, wrong: Position) -> Bool {
   every at in 0..code_size { (heard[at] != meant[at]) == (at == wrong) }
@@ -87,7 +92,22 @@ pub spec fn explains(slip: Slip, heard: Code, meant: Code) -> Bool {
     :wrong(at) => is_wrong_at(heard, meant, at)
     :swapped(i, j) => j == i + 1 and is_swapped_at(heard, meant, i)
     :two_wrong(i, j) => is_wrong_at_both(heard, meant, i, j)
+    :swapped_and_wrong(left, wrong) => has_swap_at(heard, meant, left)
+      and not (left <= wrong <= left + 1)
+      and every at in 0..code_size {
+        (heard[at] != meant[at]) == (left <= at <= left + 1 or at == wrong)
+      }
+    :two_swaps(i, j) => i + 1 < j
+      and has_swap_at(heard, meant, i)
+      and has_swap_at(heard, meant, j)
+      and every at in 0..code_size {
+        (heard[at] != meant[at]) == (i <= at <= i + 1 or j <= at <= j + 1)
+      }
   }
+}
+
+spec fn has_swap_at(heard: Code, meant: Code, left: Position) -> Bool {
+  left + 1 < code_size and heard[left] == meant[left + 1] and heard[left + 1] == meant[left]
 }
 
 // Returns the slip that would turn one code into the other, or none if there's no plausible one.
@@ -99,11 +119,29 @@ pub fn between(heard: Code, meant: Code) -> Slip? {
 
   match differences(heard, meant) {
     [at] => :wrong(at)
-    [i, j] if j == i + 1 and heard[i] == meant[j] and heard[j] == meant[i] => :swapped(i, j)
+    [i, j] if are_swapped(heard, meant, i, j) => :swapped(i, j)
     [i, j] if is_confusable(heard[i], meant[i]) and is_confusable(heard[j], meant[j]) =>
       :two_wrong(i, j)
     else => none
   }
+}
+
+// Returns any two slips that share no position, however unlikely. Only a list of orders can make
+// these worth a guess.
+pub fn two_between(heard: Code, meant: Code) -> Slip? {
+  match differences(heard, meant) {
+    [i, j] => :two_wrong(i, j)
+    // Both of the next two fit ABA for BAB, and the earlier swap is the one to give.
+    [i, j, k] if are_swapped(heard, meant, i, j) => :swapped_and_wrong(i, k)
+    [i, j, k] if are_swapped(heard, meant, j, k) => :swapped_and_wrong(j, i)
+    [i, j, k, l] if are_swapped(heard, meant, i, j) and are_swapped(heard, meant, k, l) =>
+      :two_swaps(i, k)
+    else => none
+  }
+}
+
+fn are_swapped(heard: Code, meant: Code, i: Position, j: Position) -> Bool {
+  j == i + 1 and heard[i] == meant[j] and heard[j] == meant[i]
 }
 
 pub fn differences(heard: Code, meant: Code) -> List<Position> {
@@ -127,5 +165,7 @@ pub fn Slip.likelihood(self, heard: Code, meant: Code) -> Int {
     :wrong(at) => likeness(heard[at], meant[at]).chance * certain
     :swapped(_, _) => swap_chance * certain
     :two_wrong(i, j) => likeness(heard[i], meant[i]).chance * likeness(heard[j], meant[j]).chance
+    :swapped_and_wrong(_, at) => swap_chance * likeness(heard[at], meant[at]).chance
+    :two_swaps(_, _) => swap_chance * swap_chance
   }
 }

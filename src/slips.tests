@@ -40,3 +40,12 @@ test "slips are ranked from a common mishearing down to two faint ones" {
 
   for at in 1..likelihoods.size { expect likelihoods[at - 1] > likelihoods[at] }
 }
+
+test "of two accounts of one code, the one with the earlier swap is given" {
+  expect two_between(code("2MN-313-TKB"), code("2MN-131-TKB")) == :swapped_and_wrong(3, 5)
+}
+
+test "two slips can't share a position, and three are too many" {
+  heard = each("MN2-318-TKB", "444-318-TKB", "M2N-318-T44", "M2N-138-TK4")
+  expect two_between(code(heard), code("2MN-318-TKB")) is none
+}

@@ -1,5 +1,5 @@
 // Decides what to make of a code that was heard.
-import ./codes { Code, Order }
+import ./codes { Code, Order, Position }
 import ./repairs { Guess }
 import ./slips
 import ./stores { Objection, Store }
@@ -7,11 +7,11 @@ import ./stores { Objection, Store }
 pub type Verdict =
   | valid(Order)
   | impossible(Order, Objection)  // It passes the check, but can't be this store's.
-  | fails_check(List<Guess>)
+  | fails_check(guesses: List<Guess>, asked: Position?)
 
 pub fn judge(heard: Code, store: Store) -> Verdict {
   claim never panics  // A panic would get past all the other claims.
-  claim (result is :fails_check(_)) == not codes.passes_check(heard)
+  claim (result is :fails_check(_, _)) == not codes.passes_check(heard)
   claim (result is :valid(_))
     == (codes.decode(heard) is some(order) and stores.accepts(store, order))
 
@@ -21,19 +21,29 @@ pub fn judge(heard: Code, store: Store) -> Verdict {
     codes.encode(order) == heard and store.objection_to(order) == objection
   }
 
-  claim if result is :fails_check(guesses) {
+  claim if result is :fails_check(guesses, _) {
     every guess in guesses {
       repairs.may_be_offered(guess, store) and slips.explains(guess.slip, heard, guess.code)
     }
   }
 
-  claim if result is :fails_check(guesses) { repairs.is_ranked(guesses) }
-  claim if result is :fails_check(guesses) { repairs.is_complete(guesses, heard, store) }
+  claim if result is :fails_check(guesses, _) { repairs.is_ranked(guesses) }
+  claim if result is :fails_check(guesses, _) { repairs.is_complete(guesses, heard, store) }
 
-  order = codes.decode(heard) else return :fails_check(repairs.guesses_for(heard, store))
+  order = codes.decode(heard) else return repair(heard, store)
   proof codes.order_has_one_code(heard, codes.encode(order), order)
   if store.objection_to(order) is some(objection) { return :impossible(order, objection) }
   :valid(order)
+}
+
+fn repair(heard: Code, store: Store) -> Verdict {
+  likely = repairs.guesses_for(heard, store)
+  if not likely.is_empty() {
+    return :fails_check(likely, repairs.position_to_ask(heard, likely))
+  }
+
+  wider = repairs.wider_guesses_for(heard, store)
+  :fails_check(wider, repairs.first_deciding_position(heard, wider))
 }
 
 // One slip never costs a customer their order, or passes for someone else's.
@@ -41,7 +51,7 @@ pub proof fn real_code_is_guessed(order: Order, heard: Code, store: Store) {
   require stores.accepts(store, order)
   require slips.is_one_slip(heard, codes.encode(order))
 
-  claim judge(heard, store) is :fails_check(guesses)
+  claim judge(heard, store) is :fails_check(guesses, _)
     and any guess in guesses { guess.code == codes.encode(order) and guess.order == order }
 
   slips.one_slip_fails(heard, codes.encode(order))

@@ -1,0 +1,120 @@
+// Compares whole reports with ones that are worked out from the model, on lists that are crowded
+// with similar codes.
+import random
+import ./codes { Sequence }
+import ./helpers { date, hearable }
+import ./model { Account }
+
+data Listed { code: Code, order: Order, note: Text }
+data Candidate { listed: Listed, account: Account }
+
+// The real order, and about half of those that differ from it in one field's digit. Some of them
+// are impossible in `store_with`.
+fn orders_near(real: Order, seed: u8) -> List<Listed> {
+  var orders = List<Order>()
+  for step in 1..31 {
+    day = time.Date.from_day_number(real.date.day_number() + step - 16)
+    orders.push(Order { ..real, date: day })
+    orders.push(Order { ..real, warehouse: (real.warehouse + step) % 31 })
+    for place in [1, 31, 961] {
+      orders.push(Order { ..real, sequence: (real.sequence + step * place) % 29_791 })
+    }
+  }
+
+  var rng = random.new(seed)
+  var kept = orders.filter(order => order != real and rng.below(2) == 0) + [real]
+  rng.shuffle(edit kept)
+  kept.map(order => Listed {
+    code: codes.encode(order),
+    order,
+    note: "Account {rng.below(99_999)}",
+  })
+}
+
+fn store_with(list: [Listed]) -> Store {
+  contents = list.map(listed => "{grouped(listed.code)} {listed.note}\n").join("")
+  Store {
+    since: date("2026-12-25"),
+    today: date("2027-01-20"),
+    warehouses: stores.parse_warehouses("1-25") else panic("that's a valid list"),
+    orders: order_lists.parse(contents),
+  }
+}
+
+fn is_possible(order: Order) -> Bool {
+  "2026-12-25" <= "{order.date}" <= "2027-01-20" and 1 <= order.warehouse <= 25
+}
+
+fn ranked_candidates(heard: Code, list: [Listed]) -> List<Candidate> {
+  list
+    .filter(listed => is_possible(listed.order))
+    .filter_map(listed => Candidate { listed, account: try model.account_of(heard, listed.code) })
+    .sorted_by(candidate => {
+      Listed { code, order, .. } = candidate.listed
+      (-candidate.account.weight, -order.date.day_number(), -order.sequence, changed(heard, code))
+    })
+}
+
+fn changed(heard: [u8], meant: Code) -> List<Position> {
+  positions: List<Position> = [0, 1, 2, 3, 4, 5, 6, 7, 8]
+  positions.filter(at => at >= heard.size or heard[at] != meant[at])
+}
+
+// The lines that follow the heading.
+fn expected_lines(heard: Code, list: [Listed]) -> List<Text> {
+  candidates = ranked_candidates(heard, list)
+  likely =
+    candidates.filter(candidate => model.likelihood(heard, candidate.listed.code) is not none)
+  offered = if likely.is_empty() { candidates } else { likely }
+  best = offered.first()?.listed.code else return ["Ask for the whole code again."]
+
+  var lines = List<Text>()
+  for index, candidate in offered {
+    Listed { code, order, note } = candidate.listed
+    details = "{describe_order(order)} (if {candidate.account.words}) [{note}]"
+    lines.push("GUESS {index + 1}. {grouped(code)}: {details}")
+  }
+
+  weights = Map.of(offered, candidate => (candidate.listed.code, candidate.account.weight))
+  asked = if likely.is_empty() {
+    changed(heard, best).first_where(at => weights.count((code, _) => code[at] == best[at]) == 1)
+  } else {
+    changed(heard, best).min_by(at => -model.doubt(at, heard, weights))
+  }
+
+  lines + [asked.map(at => question_about(at, best[at])) else "Ask for the whole code again."]
+}
+
+fn expect_report_matches_model(heard: Code, list: [Listed]) {
+  store = store_with(list)
+  expect describe(heard, verdicts.judge(heard, store), store)[1..] == expected_lines(heard, list)
+}
+
+type Mistake = wrong(at: u8, pick: u8) | missed(at: u8) | swap(at: u8)
+
+fn garbled(real: Code, mistakes: [Mistake]) -> Code {
+  var heard = real
+  for mistake in mistakes {
+    match mistake {
+      :wrong(at, pick) => heard[at % heard.size] = hearable[pick % hearable.size]
+      :missed(at) => heard[at % heard.size] = '?'
+      :swap(at) => heard.swap(at % (heard.size - 1), at % (heard.size - 1) + 1)
+    }
+  }
+
+  heard
+}
+
+test "the report matches the model after one, two or three mistakes" (
+  sequence: Sequence,
+  seed: u8,
+  mistakes: [Mistake; 3],
+) {
+  set_time_limit(120s)
+  real = Order { date: date("2027-01-07"), warehouse: 3, sequence }
+  list = orders_near(real, seed)
+  for count in 1..=3 {
+    heard = garbled(codes.encode(real), mistakes[..count])
+    if not model.passes_check(heard) { expect_report_matches_model(heard, list) }
+  }
+}
