@@ -24,6 +24,14 @@ pub fn can_hold(date: Date) -> Bool {
   not date.is_before(first_date) and not date.is_after(last_date)
 }
 
+// Returns none unless there are nine characters.
+pub fn as_code(characters: [u8]) -> Code? {
+  claim if result is some(code) { code[..] == characters } else { characters.size != code_size }
+
+  [a, b, c, d, e, f, g, h, i] = characters else return none
+  [a, b, c, d, e, f, g, h, i]
+}
+
 pub fn encode(order: Order) -> Code {
   claim decode(result) == order
 
@@ -117,17 +125,20 @@ pub proof fn three_places_apart(one: Code, other: Code, i: Position, j: Position
   }
 }
 
-pub spec fn with_dashes(code: Code) -> [u8] { code[..3] + "-" + code[3..6] + "-" + code[6..] }
+pub spec fn with_dashes(code: [u8]) -> [u8] {
+  if code.size == code_size { code[..3] + "-" + code[3..6] + "-" + code[6..] } else { code }
+}
 
-// Writes a code in groups of three, as it's shown to people.
-pub fn grouped(code: Code) -> Text {
+// Writes a code in groups of three, as it's shown to people. One with too few or too many
+// characters gets no dashes, since its groups aren't known.
+pub fn grouped(code: [u8]) -> Text {
   require code.is_ascii()  // `speech.hear` refuses any other character.
 
   claim result == with_dashes(code)
 
   var text = ""
   for at, character in code {
-    if at > 0 and at % group_size == 0 { text.push('-') }
+    if code.size == code_size and at > 0 and at % group_size == 0 { text.push('-') }
     text.push_char(Char(character))
   }
 

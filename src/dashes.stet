@@ -2,7 +2,7 @@
 import ./codes { Code, with_dashes }
 
 // If a code that passes the check appears anywhere in the line, it's the one that was heard.
-pub spec fn shows_no_code_but(heard: Code, line: [u8]) -> Bool {
+pub spec fn shows_no_code_but(heard: [u8], line: [u8]) -> Bool {
   every code: Code {
     if codes.passes_check(code) and line.contains(with_dashes(code)) { code == heard }
   }
@@ -30,13 +30,13 @@ pub proof fn joined_prose(words: [Text], separator: Str) {
   claim is_prose(words.join(separator))
 }
 
-pub proof fn line_shows_no_code(heard: Code, line: [u8]) {
+pub proof fn line_shows_no_code(heard: [u8], line: [u8]) {
   require has_no_code_dash(line)
 
   claim shows_no_code_but(heard, line)
 }
 
-pub proof fn heading_shows_one_code(label: [u8], heard: Code, rest: [u8]) {
+pub proof fn heading_shows_one_code(label: [u8], heard: [u8], rest: [u8]) {
   require label == "VALID " or label == "INVALID "
   require has_no_code_dash(rest)
 

@@ -126,7 +126,7 @@ fn issue(store: Store, date: Date, warehouse: Warehouse, sequence: Sequence) -> 
 spec fn as_lines(lines: [Text]) -> [u8] { lines.flat_map(line => "{line}\n".bytes) }
 
 fn explain(store: Store, said: Str) -> u8 {
-  claim if speech.hear(said) returns code {
+  claim if speech.hear(said, slack_for(store)) returns code {
     succeeds
       and io.printed() == as_lines(reports.describe(code, verdicts.judge(code, store), store))
       and result == if verdicts.judge(code, store) is :valid(_) { 0 } else { 1 }
@@ -134,13 +134,18 @@ fn explain(store: Store, said: Str) -> u8 {
     fails and io.printed() == ""
   }
 
-  heard = speech.hear(said) catch unclear {
+  heard = speech.hear(said, slack_for(store)) catch unclear {
     fail Refusal { message: reports.describe_unclear(unclear) }
   }
 
   verdict = verdicts.judge(heard, store)
   print_lines(reports.describe(heard, verdict, store))
   if verdict is :valid(_) { exit_ok } else { exit_bad_code }
+}
+
+// Only a list of orders can repair a dropped or an extra character.
+fn slack_for(store: Store) -> Size {
+  if store.orders is none { 0 } else { 1 }
 }
 
 fn print_lines(lines: [Text]) {

@@ -359,3 +359,46 @@ test "a tie between warehouses doesn't depend on the order of the list" with sce
     }
   })
 }
+
+test "a dropped character gets guesses from the list" with scenarios {
+  with_tool(() => {
+    orders = "2MN-311-CEZ Account 63\n2MN-31C-EHZ Account 74\n"
+    expect explain_with(orders, "2MN 31 CEZ") == printed(1, """
+      INVALID 2MN31CEZ: has 8 characters, not 9
+      GUESS 1. 2MN-31C-EHZ: date 2027-01-07, warehouse 3, sequence 1347 (if character 8, H, was left out) [Account 74]
+      GUESS 2. 2MN-311-CEZ: date 2027-01-07, warehouse 3, sequence 1004 (if character 6, 1, was left out) [Account 63]
+      Ask about character 8: is it H as in Hotel?
+      """)
+    expect explain_with(orders, "2MN-311-CE").stdout.lines().last()
+      == "Ask about character 9: is it Z as in Zulu?"
+  })
+}
+
+test "an extra character gets guesses from the list" with scenarios {
+  with_tool(() => {
+    expect explain_with("2MN-318-TKB Account 41", "2MN-318-TKBB") == printed(1, """
+      INVALID 2MN318TKBB: has 10 characters, not 9
+      GUESS 1. 2MN-318-TKB: date 2027-01-07, warehouse 3, sequence 1234 (if character 10, B, was extra) [Account 41]
+      Ask for the whole code again.
+      """)
+    expect explain_with("2MN-318-TKB", "2MN 3 double one 8 TKB") == printed(1, """
+      INVALID 2MN3118TKB: has 10 characters, not 9
+      GUESS 1. 2MN-318-TKB: date 2027-01-07, warehouse 3, sequence 1234 (if character 6, 1, was extra)
+      Ask about character 6: is it the number eight?
+      """)
+  })
+}
+
+test "eight or ten characters need a list, though it may be empty" with scenarios {
+  with_tool(() => {
+    expect explain_with("", "2MN-318-TK") == printed(1, """
+      INVALID 2MN318TK: has 8 characters, not 9
+      Ask for the whole code again.
+      """)
+    expect explain_with("2MN-318-TKB", "2MN-318-T")
+      == refused(`a code has 9 characters, but "2MN318T" has 7`)
+    expect ordercode("explain 2MN-318-TK")
+      == refused(`a code has 9 characters, but "2MN318TK" has 8`)
+    expect ordercode("explain 2MN-318-TKBB") == refused(`"TKBB" isn't a known word for a character`)
+  })
+}

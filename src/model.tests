@@ -106,7 +106,7 @@ pub fn repairs_of(heard: Code) -> Map<Code, Int> {
 }
 
 // The total likelihood of the repairs that change a position.
-pub fn doubt(at: Int, heard: Code, repairs: Map<Code, Int>) -> Int {
+pub fn doubt(at: Int, heard: [u8], repairs: Map<Code, Int>) -> Int {
   var total = 0
   for meant, weight in repairs {
     if meant[at] != heard[at] { total += weight }
@@ -144,8 +144,22 @@ fn undo(step: Step, heard: [u8], meant: Code) -> List<u8> {
   concat([heard[..step.start], meant[step.start..step.end], heard[step.end..]])
 }
 
+// Tries leaving out each character, from the last to the first.
+fn account_of_size(longer: [u8], shorter: [u8], fate: Str) -> Account? {
+  for at in reverse 0..longer.size {
+    if concat([longer[..at], longer[at + 1..]]) == shorter {
+      return Account { weight: 1, words: "character {at + 1}, {Char(longer[at])}, was {fate}" }
+    }
+  }
+
+  none
+}
+
 // Tries every slip, and then every two that share no position.
 pub fn account_of(heard: [u8], meant: Code) -> Account? {
+  if heard.size < 9 { return account_of_size(meant, heard, "left out") }
+  if heard.size > 9 { return account_of_size(heard, meant, "extra") }
+
   steps = steps_toward(heard, meant)
   for only in steps {
     if undo(only, heard, meant) == meant { return only.account }

@@ -59,10 +59,10 @@ pub fn guesses_for(heard: Code, store: Store) -> List<Guess> {
 }
 
 // Searches the list of orders for slips that the check alone couldn't narrow down.
-pub fn wider_guesses_for(heard: Code, store: Store) -> List<Guess> {
+pub fn wider_guesses_for(heard: [u8], store: Store) -> List<Guess> {
   list = store.orders else return []
   guesses = list.notes.keys()
-    .filter_map(code => guess_of(code, try slips.two_between(heard, code), heard, store))
+    .filter_map(code => guess_of(code, try slips.wider_between(heard, code), heard, store))
 
   // Orders from two warehouses can tie in every way. As in `guesses_for`, the one with the earlier
   // change then comes first, wherever it is in the list.
@@ -115,7 +115,7 @@ spec fn other_position(slip: Slip, at: Position) -> Position {
 }
 
 // Wider guesses may share a change, so this picks the first one that only the best guess makes.
-pub fn first_deciding_position(heard: Code, guesses: [Guess]) -> Position? {
+pub fn first_deciding_position(heard: [u8], guesses: [Guess]) -> Position? {
   best = try guesses.first()
   slips.differences(heard, best.code)
     .first_where(at => guesses[1..].all(rival => rival.code[at] != best.code[at]))
@@ -125,7 +125,7 @@ fn doubt_about(at: Position, heard: Code, guesses: [Guess]) -> Int {
   guesses.filter(guess => guess.code[at] != heard[at]).sum(guess => guess.likelihood)
 }
 
-fn guess_of(code: Code, slip: Slip, heard: Code, store: Store) -> Guess? {
+fn guess_of(code: Code, slip: Slip, heard: [u8], store: Store) -> Guess? {
   claim if result is some(guess) { may_be_offered(guess, store) }
   claim if result is some(guess) { guess.code == code and guess.slip == slip }
   claim if names_accepted_order(code, store) { result is not none }

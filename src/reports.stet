@@ -15,7 +15,7 @@ spec fn order_text(order: Order) -> [u8] {
   "date " + time.date_text(order.date) + ", warehouse {order.warehouse}, sequence {order.sequence}"
 }
 
-spec fn valid_line(code: Code, order: Order) -> [u8] {
+spec fn valid_line(code: [u8], order: Order) -> [u8] {
   "VALID " + with_dashes(code) + ": " + order_text(order)
 }
 
@@ -30,8 +30,10 @@ spec fn guess_line_start(rank: Int, guess: Guess) -> [u8] {
     + " ("
 }
 
-spec fn note_text(code: Code, store: Store) -> [u8] {
-  if store.orders is some(list) and list.notes.get(code) is some(note) and note.size > 0 {
+spec fn note_text(order: Order, store: Store) -> [u8] {
+  if store.orders is some(list)
+      and list.notes.get(codes.encode(order)) is some(note)
+      and note.size > 0 {
     " [" + note.bytes + "]"
   } else {
     ""
@@ -40,16 +42,16 @@ spec fn note_text(code: Code, store: Store) -> [u8] {
 
 spec fn is_guess_line(line: [u8], rank: Int, guess: Guess, store: Store) -> Bool {
   line.starts_with(guess_line_start(rank, guess))
-    and line.ends_with(")" + note_text(guess.code, store))
+    and line.ends_with(")" + note_text(guess.order, store))
 }
 
 // Returns the lines to print.
-pub fn describe(heard: Code, verdict: Verdict, store: Store) -> List<Text> {
+pub fn describe(heard: [u8], verdict: Verdict, store: Store) -> List<Text> {
   claim result.size > 0
   claim result[0].starts_with(if verdict is :valid(_) { "VALID " } else { "INVALID " })
   claim match verdict {
     :valid(order) => result.size == 2
-      and result[0] == valid_line(heard, order) + note_text(heard, store)
+      and result[0] == valid_line(heard, order) + note_text(order, store)
       and result[1] == "Say: {speech.say(heard)}"
     :impossible(order, objection) => result.size == 2
       and result[0]
@@ -59,7 +61,7 @@ pub fn describe(heard: Code, verdict: Verdict, store: Store) -> List<Text> {
           + describe_objection(objection, order, store)
       and result[1] == ask_again
     :fails_check(guesses, asked) => result.size == guesses.size + 2
-      and result[0] == "INVALID " + with_dashes(heard) + ": fails the check"
+      and result[0] == "INVALID " + with_dashes(heard) + ": " + describe_failure(heard.size)
       and (every index, guess in guesses {
         is_guess_line(result[index + 1], index + 1, guess, store)
       })
@@ -72,7 +74,7 @@ pub fn describe(heard: Code, verdict: Verdict, store: Store) -> List<Text> {
     line.starts_with("GUESS ")
       or dashes.shows_no_code_but(heard, line)
       or (verdict is :valid(order)
-        and line == valid_line(heard, order) + note_text(heard, store)
+        and line == valid_line(heard, order) + note_text(order, store)
         and dashes.shows_no_code_but(heard, valid_line(heard, order)))
   }
 
@@ -80,21 +82,21 @@ pub fn describe(heard: Code, verdict: Verdict, store: Store) -> List<Text> {
     :valid(order) => {
       read_back = "Say: {speech.say(heard)}"
       proof dashes.line_shows_no_code(heard, read_back)
-      [heading("VALID ", heard, describe_order(order)) + describe_note(heard, store), read_back]
+      [heading("VALID ", heard, describe_order(order)) + describe_note(order, store), read_back]
     }
     :impossible(order, objection) => {
       reason = describe_objection(objection, order, store)
       [heading("INVALID ", heard, "passes the check, but {reason}"), ask_again]
     }
     :fails_check(guesses, asked) => {
-      first: List<Text> = [heading("INVALID ", heard, "fails the check")]
+      first: List<Text> = [heading("INVALID ", heard, describe_failure(heard.size))]
       question = next_question(guesses, asked)
       first + describe_guesses(heard, guesses, store) + [question]
     }
   }
 }
 
-fn heading(label: Str, heard: Code, details: Str) -> Text {
+fn heading(label: Str, heard: [u8], details: Str) -> Text {
   proved require label == "VALID " or label == "INVALID "
   proved require dashes.has_no_code_dash(details)
 
@@ -105,8 +107,14 @@ fn heading(label: Str, heard: Code, details: Str) -> Text {
   "{label}{grouped(heard)}: {details}"
 }
 
+fn describe_failure(size: Size) -> Text {
+  claim dashes.has_no_code_dash(result)
+
+  if size == code_size { "fails the check" } else { "has {size} characters, not {code_size}" }
+}
+
 // This is the only place where a repaired code is put into words.
-fn describe_guesses(heard: Code, guesses: [Guess], store: Store) -> List<Text> {
+fn describe_guesses(heard: [u8], guesses: [Guess], store: Store) -> List<Text> {
   claim result.size == guesses.size
   claim every line in result { line.starts_with("GUESS ") }
   claim every index, guess in guesses { is_guess_line(result[index], index + 1, guess, store) }
@@ -114,21 +122,21 @@ fn describe_guesses(heard: Code, guesses: [Guess], store: Store) -> List<Text> {
   var lines = List<Text>()
   for index, guess in guesses {
     details = "{describe_order(guess.order)} ({describe_slip(heard, guess)})"
-    note = describe_note(guess.code, store)
+    note = describe_note(guess.order, store)
     lines.push("GUESS {index + 1}. {grouped(guess.code)}: {details}{note}")
   }
 
   lines
 }
 
-fn describe_note(code: Code, store: Store) -> Text {
-  claim result == note_text(code, store)
+fn describe_note(order: Order, store: Store) -> Text {
+  claim result == note_text(order, store)
 
-  if store.note_for(code) is some(note) { " [{note}]" } else { "" }
+  if store.note_for(order) is some(note) { " [{note}]" } else { "" }
 }
 
 // People count positions from 1.
-fn describe_slip(heard: Code, guess: Guess) -> Text {
+fn describe_slip(heard: [u8], guess: Guess) -> Text {
   match guess.slip {
     :wrong(at) => "if {describe_change(heard, guess.code, at)}"
     :swapped(left, _) => "if {describe_swap(left)}"
@@ -139,12 +147,14 @@ fn describe_slip(heard: Code, guess: Guess) -> Text {
     :swapped_and_wrong(left, at) =>
       "if {describe_change(heard, guess.code, at)}, and {describe_swap(left)}"
     :two_swaps(i, j) => "if {describe_swap(i)}, and {describe_swap(j)}"
+    :dropped(at) => "if character {at + 1}, {Char(guess.code[at])}, was left out"
+    :extra(at) => "if character {at + 1}, {Char(heard[at])}, was extra"
   }
 }
 
 fn describe_swap(left: Position) -> Text { "characters {left + 1} and {left + 2} were swapped" }
 
-fn describe_change(heard: Code, meant: Code, at: Position) -> Text {
+fn describe_change(heard: [u8], meant: Code, at: Position) -> Text {
   change = "character {at + 1} is {Char(meant[at])}"
   if heard[at] == speech.missed { change } else { "{change}, not {Char(heard[at])}" }
 }

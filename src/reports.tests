@@ -45,7 +45,7 @@ fn is_possible(order: Order) -> Bool {
   "2026-12-25" <= "{order.date}" <= "2027-01-20" and 1 <= order.warehouse <= 25
 }
 
-fn ranked_candidates(heard: Code, list: [Listed]) -> List<Candidate> {
+fn ranked_candidates(heard: [u8], list: [Listed]) -> List<Candidate> {
   list
     .filter(listed => is_possible(listed.order))
     .filter_map(listed => Candidate { listed, account: try model.account_of(heard, listed.code) })
@@ -61,10 +61,12 @@ fn changed(heard: [u8], meant: Code) -> List<Position> {
 }
 
 // The lines that follow the heading.
-fn expected_lines(heard: Code, list: [Listed]) -> List<Text> {
+fn expected_lines(heard: [u8], list: [Listed]) -> List<Text> {
   candidates = ranked_candidates(heard, list)
-  likely =
-    candidates.filter(candidate => model.likelihood(heard, candidate.listed.code) is not none)
+  likely = candidates.filter(
+    candidate => codes.as_code(heard) is some(whole)
+      and model.likelihood(whole, candidate.listed.code) is not none
+  )
   offered = if likely.is_empty() { candidates } else { likely }
   best = offered.first()?.listed.code else return ["Ask for the whole code again."]
 
@@ -85,7 +87,7 @@ fn expected_lines(heard: Code, list: [Listed]) -> List<Text> {
   lines + [asked.map(at => question_about(at, best[at])) else "Ask for the whole code again."]
 }
 
-fn expect_report_matches_model(heard: Code, list: [Listed]) {
+fn expect_report_matches_model(heard: [u8], list: [Listed]) {
   store = store_with(list)
   expect describe(heard, verdicts.judge(heard, store), store)[1..] == expected_lines(heard, list)
 }
@@ -116,5 +118,24 @@ test "the report matches the model after one, two or three mistakes" (
   for count in 1..=3 {
     heard = garbled(codes.encode(real), mistakes[..count])
     if not model.passes_check(heard) { expect_report_matches_model(heard, list) }
+  }
+}
+
+test "the report matches the model after a dropped or an extra character, and one more mistake" (
+  sequence: Sequence,
+  seed: u8,
+  place: u8,
+  pick: u8,
+  mistake: Mistake,
+) {
+  set_time_limit(120s)
+  real = Order { date: date("2027-01-07"), warehouse: 3, sequence }
+  list = orders_near(real, seed)
+  for whole in [codes.encode(real), garbled(codes.encode(real), [mistake])] {
+    (at, gap) = (place % 9, place % 10)
+    dropped = concat([whole[..at], whole[at + 1..]])
+    doubled = concat([whole[..at + 1], whole[at..]])
+    added = concat([whole[..gap], [hearable[pick % hearable.size]], whole[gap..]])
+    for heard in [dropped, doubled, added] { expect_report_matches_model(heard, list) }
   }
 }

@@ -45,16 +45,20 @@ pub type Slip =
   | two_wrong(Position, Position)
   | swapped_and_wrong(left: Position, wrong: Position)
   | two_swaps(first_left: Position, second_left: Position)
+  | dropped(Position)  // This counts in the code that was meant.
+  | extra(Size)        // This counts in what was heard.
 
-pub spec fn is_wrong_at(heard: Code, meant: Code, wrong: Position) -> Bool {
-  every at in 0..code_size { (heard[at] != meant[at]) == (at == wrong) }
+pub spec fn is_wrong_at(heard: [u8], meant: Code, wrong: Position) -> Bool {
+  heard.size == code_size and every at in 0..code_size { (heard[at] != meant[at]) == (at == wrong) }
 }
 
-pub spec fn is_wrong_at_both(heard: Code, meant: Code, i: Position, j: Position) -> Bool {
-  i < j and every at in 0..code_size { (heard[at] != meant[at]) == (at == i or at == j) }
+pub spec fn is_wrong_at_both(heard: [u8], meant: Code, i: Position, j: Position) -> Bool {
+  heard.size == code_size
+    and i < j
+    and every at in 0..code_size { (heard[at] != meant[at]) == (at == i or at == j) }
 }
 
-pub spec fn is_swapped_at(heard: Code, meant: Code, left: Position) -> Bool {
+pub spec fn is_swapped_at(heard: [u8], meant: Code, left: Position) -> Bool {
   left + 1 < code_size
     and is_wrong_at_both(heard, meant, left, left + 1)
     and heard[left] == meant[left + 1]
@@ -62,7 +66,7 @@ pub spec fn is_swapped_at(heard: Code, meant: Code, left: Position) -> Bool {
 }
 
 // One character is wrong, or two unequal neighbors are swapped.
-pub spec fn is_one_slip(heard: Code, meant: Code) -> Bool {
+pub spec fn is_one_slip(heard: [u8], meant: Code) -> Bool {
   any at in 0..code_size {
     is_wrong_at(heard, meant, at) or is_swapped_at(heard, meant, at)
   }
@@ -87,7 +91,7 @@ pub proof fn one_slip_fails(heard: Code, issued: Code) {
 }
 
 // This slip is the whole difference between the codes.
-pub spec fn explains(slip: Slip, heard: Code, meant: Code) -> Bool {
+pub spec fn explains(slip: Slip, heard: [u8], meant: Code) -> Bool {
   match slip {
     :wrong(at) => is_wrong_at(heard, meant, at)
     :swapped(i, j) => j == i + 1 and is_swapped_at(heard, meant, i)
@@ -103,11 +107,24 @@ pub spec fn explains(slip: Slip, heard: Code, meant: Code) -> Bool {
       and every at in 0..code_size {
         (heard[at] != meant[at]) == (i <= at <= i + 1 or j <= at <= j + 1)
       }
+    :dropped(at) => is_extra_at(meant, heard, at)
+    :extra(at) => is_extra_at(heard, meant, at)
   }
 }
 
-spec fn has_swap_at(heard: Code, meant: Code, left: Position) -> Bool {
-  left + 1 < code_size and heard[left] == meant[left + 1] and heard[left + 1] == meant[left]
+// Without this character, the longer one would be the shorter.
+spec fn is_extra_at(longer: [u8], shorter: [u8], extra: Int) -> Bool {
+  longer.size == shorter.size + 1
+    and 0 <= extra < longer.size
+    and (every at in 0..extra { longer[at] == shorter[at] })
+    and every at in extra..shorter.size { longer[at + 1] == shorter[at] }
+}
+
+spec fn has_swap_at(heard: [u8], meant: Code, left: Position) -> Bool {
+  heard.size == code_size
+    and left + 1 < code_size
+    and heard[left] == meant[left + 1]
+    and heard[left + 1] == meant[left]
 }
 
 // Returns the slip that would turn one code into the other, or none if there's no plausible one.
@@ -126,9 +143,24 @@ pub fn between(heard: Code, meant: Code) -> Slip? {
   }
 }
 
-// Returns any two slips that share no position, however unlikely. Only a list of orders can make
-// these worth a guess.
-pub fn two_between(heard: Code, meant: Code) -> Slip? {
+// Returns a slip that's only worth a guess if the code is known to be a real order's.
+pub fn wider_between(heard: [u8], meant: Code) -> Slip? {
+  if codes.as_code(heard) is some(code) { return two_between(code, meant) }
+  if extra_position(meant, heard) is some(at) { return :dropped(at) }
+  :extra(try extra_position(heard, meant))
+}
+
+// The two agree up to this position, so in a run of equal characters it's the last.
+fn extra_position(longer: [u8], shorter: [u8]) -> Size? {
+  if longer.size != shorter.size + 1 { return none }
+
+  var at = 0
+  while at < shorter.size and longer[at] == shorter[at] { at += 1 }
+  if longer[at + 1..] == shorter[at..] { at } else { none }
+}
+
+// Returns any two slips that share no position, however unlikely.
+fn two_between(heard: Code, meant: Code) -> Slip? {
   match differences(heard, meant) {
     [i, j] => :two_wrong(i, j)
     // Both of the next two fit ABA for BAB, and the earlier swap is the one to give.
@@ -144,28 +176,30 @@ fn are_swapped(heard: Code, meant: Code, i: Position, j: Position) -> Bool {
   j == i + 1 and heard[i] == meant[j] and heard[j] == meant[i]
 }
 
-pub fn differences(heard: Code, meant: Code) -> List<Position> {
-  claim every at in result { heard[at] != meant[at] }
-  claim every at in 0..code_size { heard[at] == meant[at] or result.has(at) }
+// A position with nothing heard counts as differing.
+pub fn differences(heard: [u8], meant: Code) -> List<Position> {
+  claim every at in result { heard.get(at) != meant[at] }
+  claim every at in 0..code_size { heard.get(at) == meant[at] or result.has(at) }
   claim every i, at in result {
     every later in result[i + 1..] { at < later }
   }
 
   var positions = List<Position>()
   for at in 0..code_size {
-    if heard[at] != meant[at] { positions.push(at) }
+    if heard.get(at) != meant[at] { positions.push(at) }
   }
 
   positions
 }
 
 // The result is out of `certain` squared, so that it can be the product of two chances.
-pub fn Slip.likelihood(self, heard: Code, meant: Code) -> Int {
+pub fn Slip.likelihood(self, heard: [u8], meant: Code) -> Int {
   match self {
     :wrong(at) => likeness(heard[at], meant[at]).chance * certain
     :swapped(_, _) => swap_chance * certain
     :two_wrong(i, j) => likeness(heard[i], meant[i]).chance * likeness(heard[j], meant[j]).chance
     :swapped_and_wrong(_, at) => swap_chance * likeness(heard[at], meant[at]).chance
     :two_swaps(_, _) => swap_chance * swap_chance
+    :dropped(_) | :extra(_) => 1  // These rank equally, and never compete with another kind.
   }
 }

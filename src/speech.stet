@@ -1,5 +1,5 @@
-// Turns what a customer said, as the agent typed it, into the nine characters of a code.
-import ./codes { Code, code_size }
+// Turns what a customer said, as the agent typed it, into the characters of a code.
+import ./codes { code_size }
 import ./dashes
 import ./vocabulary
 
@@ -17,23 +17,21 @@ pub type Unclear =
 // The text is in capitals.
 type Word { text: Text, follows_pause: Bool }
 
-pub fn hear(said: Str) -> Code {
+// `slack` is how many characters too few or too many are let through.
+pub fn hear(said: Str, slack: Size = 0) -> List<u8> {
   words = words_of(said)
   heard = if is_as_printed(words) {
     words.map(word => word.text).join("")
   } else {
-    transcribe(words)
+    transcribe(words, slack)
   }
 
-  if heard.size != code_size { fail Unclear.wrong_size(heard) }
-
-  var code: Code = [0; code_size]
-  for at in 0..code_size { code[at] = zero_for_oh(heard[at]) }
-  code
+  if not is_code_size(heard.size, slack) { fail Unclear.wrong_size(heard) }
+  heard.bytes.map(zero_for_oh)
 }
 
 // Returns the words with which to read a code back to the customer.
-pub fn say(code: Code) -> Text {
+pub fn say(code: [u8]) -> Text {
   claim dashes.is_prose(result)
 
   groups = code.chunks(codes.group_size).map(group => say_group(group))
@@ -52,13 +50,14 @@ fn say_group(group: [u8]) -> Text {
 // A code as it's printed may have a group that spells a word, such as TEN or BEE. In any other
 // layout, a word that's known is speech.
 fn is_as_printed(words: [Word]) -> Bool {
-  has_code_size(words) and words.all(word => word.text.size == codes.group_size)
+  words.size == 3 and words.all(word => word.text.size == codes.group_size)
 }
 
-fn has_code_size(words: [Word]) -> Bool { words.sum(word => word.text.size) == code_size }
+fn is_code_size(size: Int, slack: Size) -> Bool { code_size - slack <= size <= code_size + slack }
 
-fn transcribe(words: [Word]) -> Text {
-  var listener = Listener { words, may_be_all_written: has_code_size(words) }
+fn transcribe(words: [Word], slack: Size = 0) -> Text {
+  typed = words.sum(word => word.text.size)
+  var listener = Listener { words, may_be_all_written: is_code_size(typed, slack) }
   while not listener.words.is_empty() { listener.hear_phrase() }
   listener.heard
 }

@@ -1,6 +1,6 @@
 // Which dates and warehouses are possible for a store's orders, and which orders were placed.
 import time { Date }
-import ./codes { Code, Order, Warehouse }
+import ./codes { Order, Warehouse }
 import ./order_lists { OrderList }
 
 pub data Store { since: Date, today: Date, warehouses: List<Warehouse>, orders: OrderList? = none }
@@ -30,8 +30,8 @@ pub spec fn accepts(store: Store, order: Order) -> Bool {
     and if store.orders is some(list) { list.notes.has(codes.encode(order)) }
 }
 
-pub fn Store.note_for(self, code: Code) -> Text? {
-  note = try (try @orders).notes.get(code)
+pub fn Store.note_for(self, order: Order) -> Text? {
+  note = try (try @orders).notes.get(codes.encode(order))
   if note.is_empty() { none } else { note }
 }
 

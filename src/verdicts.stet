@@ -7,13 +7,16 @@ import ./stores { Objection, Store }
 pub type Verdict =
   | valid(Order)
   | impossible(Order, Objection)  // It passes the check, but can't be this store's.
-  | fails_check(guesses: List<Guess>, asked: Position?)
+  | fails_check(guesses: List<Guess>, asked: Position?)  // It may have the wrong size.
 
-pub fn judge(heard: Code, store: Store) -> Verdict {
+pub fn judge(heard: [u8], store: Store) -> Verdict {
   claim never panics  // A panic would get past all the other claims.
-  claim (result is :fails_check(_, _)) == not codes.passes_check(heard)
+  claim (result is not :fails_check(_, _))
+    == (codes.as_code(heard) is some(whole) and codes.passes_check(whole))
   claim (result is :valid(_))
-    == (codes.decode(heard) is some(order) and stores.accepts(store, order))
+    == (codes.as_code(heard) is some(whole)
+      and codes.decode(whole) is some(order)
+      and stores.accepts(store, order))
 
   // An order is never called valid unless the customer gave exactly its code.
   claim if result is :valid(order) { codes.encode(order) == heard }
@@ -30,18 +33,20 @@ pub fn judge(heard: Code, store: Store) -> Verdict {
   claim if result is :fails_check(guesses, _) { repairs.is_ranked(guesses) }
   claim if result is :fails_check(guesses, _) { repairs.is_complete(guesses, heard, store) }
 
-  order = codes.decode(heard) else return repair(heard, store)
-  proof codes.order_has_one_code(heard, codes.encode(order), order)
+  code = codes.as_code(heard) else return repair_from_list(heard, store)
+  order = codes.decode(code) else return repair(code, store)
+  proof codes.order_has_one_code(code, codes.encode(order), order)
   if store.objection_to(order) is some(objection) { return :impossible(order, objection) }
   :valid(order)
 }
 
 fn repair(heard: Code, store: Store) -> Verdict {
   likely = repairs.guesses_for(heard, store)
-  if not likely.is_empty() {
-    return :fails_check(likely, repairs.position_to_ask(heard, likely))
-  }
+  if likely.is_empty() { return repair_from_list(heard, store) }
+  :fails_check(likely, repairs.position_to_ask(heard, likely))
+}
 
+fn repair_from_list(heard: [u8], store: Store) -> Verdict {
   wider = repairs.wider_guesses_for(heard, store)
   :fails_check(wider, repairs.first_deciding_position(heard, wider))
 }
