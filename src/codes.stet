@@ -136,13 +136,8 @@ pub fn grouped(code: [u8]) -> Text {
 
   claim result == with_dashes(code)
 
-  var text = ""
-  for at, character in code {
-    if code.size == code_size and at > 0 and at % group_size == 0 { text.push('-') }
-    text.push_char(Char(character))
-  }
-
-  text
+  text = code.utf8() else panic("ASCII is UTF-8")
+  if code.size == code_size { "{text[..3]}-{text[3..6]}-{text[6..]}" } else { text }
 }
 
 fn split(number: ThreeDigits) -> [Digit; 3] {

@@ -39,6 +39,20 @@ pub proof fn line_shows_no_code(heard: [u8], line: [u8]) {
 pub proof fn heading_shows_one_code(label: [u8], heard: [u8], rest: [u8]) {
   require label == "VALID " or label == "INVALID "
   require has_no_code_dash(rest)
+  require heard.size == codes.code_size or not heard.has('-')
+
+  claim shows_no_code_but(heard, label + with_dashes(heard) + ": " + rest)
+
+  if codes.as_code(heard) is some(code) {
+    whole_heading_shows_one_code(label, code, rest)
+  } else {
+    line_shows_no_code(heard, label + heard + ": " + rest)
+  }
+}
+
+proof fn whole_heading_shows_one_code(label: [u8], heard: Code, rest: [u8]) {
+  require label == "VALID " or label == "INVALID "
+  require has_no_code_dash(rest)
 
   claim shows_no_code_but(heard, label + with_dashes(heard) + ": " + rest)
 }

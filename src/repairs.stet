@@ -4,19 +4,30 @@ import ./codes { Code, Order, Position, code_size }
 import ./slips { Slip }
 import ./stores { Store }
 
-pub data Guess { code: Code, order: Order, slip: Slip, likelihood: Int }
+pub data Guess { code: Code, order: Order, slip: Slip, likelihood: Int } where likelihood > 0
 
 // The guess passes the check, and its code really names its order, which the store accepts.
 pub spec fn may_be_offered(guess: Guess, store: Store) -> Bool {
   codes.passes_check(guess.code)
     and codes.decode(guess.code) == guess.order
+    and codes.encode(guess.order) == guess.code
     and stores.accepts(store, guess.order)
 }
 
 // Every accepted order whose code is one slip from what was heard has a guess.
-pub spec fn is_complete(guesses: [Guess], heard: Code, store: Store) -> Bool {
+pub spec fn is_complete(guesses: [Guess], heard: [u8], store: Store) -> Bool {
   every real: Code {
     if slips.is_one_slip(heard, real) and names_accepted_order(real, store) {
+      any guess in guesses { guess.code == real }
+    }
+  }
+}
+
+// The same, for those that are two slips away, or a dropped or an extra character.
+pub spec fn is_widely_complete(guesses: [Guess], heard: [u8], store: Store) -> Bool {
+  every real: Code {
+    if (slips.is_two_slips(heard, real) or slips.is_dropped_or_extra(heard, real))
+        and names_accepted_order(real, store) {
       any guess in guesses { guess.code == real }
     }
   }
@@ -49,6 +60,7 @@ spec fn is_newer(one: Order, other: Order) -> Bool {
 pub fn guesses_for(heard: Code, store: Store) -> List<Guess> {
   claim every guess in result { may_be_offered(guess, store) }
   claim every guess in result { slips.explains(guess.slip, heard, guess.code) }
+  claim every guess in result { changes_at_most_two(guess.slip) }
   claim is_complete(result, heard, store)
   claim is_ranked(result)
 
@@ -60,16 +72,57 @@ pub fn guesses_for(heard: Code, store: Store) -> List<Guess> {
 
 // Searches the list of orders for slips that the check alone couldn't narrow down.
 pub fn wider_guesses_for(heard: [u8], store: Store) -> List<Guess> {
+  claim every guess in result { may_be_offered(guess, store) }
+  claim every guess in result { slips.explains(guess.slip, heard, guess.code) }
+  claim if store.orders is none {
+    result.is_empty()
+  } else {
+    is_widely_complete(result, heard, store)
+  }
+
+  claim is_ranked(result)
+
   list = store.orders else return []
-  guesses = list.notes.keys()
-    .filter_map(code => guess_of(code, try slips.wider_between(heard, code), heard, store))
+  guesses = list.notes.keys().filter_map(code => wider_guess_of(code, heard, store))
+  prove is_widely_complete(guesses, heard, store) by {
+    prove every real: Code {
+      if names_accepted_order(real, store) { list.notes.keys().has(real) }
+    } by {
+      accepted_code_is_listed(real, store)
+    }
+  }
 
   // Orders from two warehouses can tie in every way. As in `guesses_for`, the one with the earlier
   // change then comes first, wherever it is in the list.
   ranked(guesses.sorted_by(guess => slips.differences(heard, guess.code)))
 }
 
+fn wider_guess_of(code: Code, heard: [u8], store: Store) -> Guess? {
+  claim if result is some(guess) {
+    guess.code == code and may_be_offered(guess, store) and slips.explains(guess.slip, heard, code)
+  }
+
+  claim if (slips.is_two_slips(heard, code) or slips.is_dropped_or_extra(heard, code))
+      and names_accepted_order(code, store) {
+    result is not none
+  }
+
+  guess_of(code, try slips.wider_between(heard, code), heard, store)
+}
+
+proof fn accepted_code_is_listed(code: Code, store: Store) {
+  require names_accepted_order(code, store)
+
+  claim if store.orders is some(list) { list.notes.has(code) }
+
+  if codes.decode(code) is some(order) {
+    codes.order_has_one_code(code, codes.encode(order), order)
+  }
+}
+
 fn ranked(guesses: [Guess]) -> List<Guess> {
+  claim is_ranked(result) and is_permutation(result, guesses)
+
   guesses.sorted_by(
     guess => (-guess.likelihood, -guess.order.date.day_number(), -guess.order.sequence)
   )
@@ -95,15 +148,34 @@ pub proof fn question_singles_out_best(heard: Code, store: Store, rival: Guess) 
     and rival.code[asked] != guesses[0].code[asked]
 
   best = guesses[0]
-  prove best.code != heard by { cases best.slip }
-  if position_to_ask(heard, guesses) is some(at) and rival.code[at] == best.code[at] {
+  slips.slip_changes_code(best.slip, heard, best.code)
+  prove every at in 0..code_size {
+    if best.code[at] != heard[at] { rival.code[at] != best.code[at] }
+  } by {
+    share_no_change(heard, best, rival, at)
+  }
+}
+
+proof fn share_no_change(heard: Code, one: Guess, other: Guess, at: Position) {
+  require codes.passes_check(one.code) and codes.passes_check(other.code) and one.code != other.code
+  require slips.explains(one.slip, heard, one.code) and changes_at_most_two(one.slip)
+  require slips.explains(other.slip, heard, other.code) and changes_at_most_two(other.slip)
+  require one.code[at] != heard[at]
+
+  claim one.code[at] != other.code[at]
+
+  if one.code[at] == other.code[at] {
     codes.three_places_apart(
-      best.code,
-      rival.code,
-      other_position(best.slip, at),
-      other_position(rival.slip, at),
+      one.code,
+      other.code,
+      other_position(one.slip, at),
+      other_position(other.slip, at),
     )
   }
+}
+
+spec fn changes_at_most_two(slip: Slip) -> Bool {
+  slip is :wrong(_) | :swapped(_, _) | :two_wrong(_, _)
 }
 
 // The slip's other position, if it has two.
@@ -114,15 +186,27 @@ spec fn other_position(slip: Slip, at: Position) -> Position {
   }
 }
 
+// The best guess differs here from what was heard, and from every other guess.
+spec fn is_deciding(at: Int, heard: [u8], guesses: [Guess]) -> Bool {
+  guesses.first() is some(best)
+    and (at >= heard.size or heard[at] != best.code[at])
+    and every rival in guesses[1..] { rival.code[at] != best.code[at] }
+}
+
 // Wider guesses may share a change, so this picks the first one that only the best guess makes.
 pub fn first_deciding_position(heard: [u8], guesses: [Guess]) -> Position? {
+  claim if result is some(first) { is_deciding(first, heard, guesses) }
+  claim every at in 0..code_size {
+    if is_deciding(at, heard, guesses) { result is some(first) and first <= at }
+  }
+
   best = try guesses.first()
   slips.differences(heard, best.code)
     .first_where(at => guesses[1..].all(rival => rival.code[at] != best.code[at]))
 }
 
-fn doubt_about(at: Position, heard: Code, guesses: [Guess]) -> Int {
-  guesses.filter(guess => guess.code[at] != heard[at]).sum(guess => guess.likelihood)
+fn doubt_about(at: Position, heard: Code, guesses: [Guess]) -> i128 {
+  guesses.sum(guess => i128(if guess.code[at] == heard[at] { 0 } else { guess.likelihood }))
 }
 
 fn guess_of(code: Code, slip: Slip, heard: [u8], store: Store) -> Guess? {
@@ -131,6 +215,7 @@ fn guess_of(code: Code, slip: Slip, heard: [u8], store: Store) -> Guess? {
   claim if names_accepted_order(code, store) { result is not none }
 
   order = try codes.decode(code)
+  proof codes.order_has_one_code(code, codes.encode(order), order)
   if store.objection_to(order) is not none { return none }
 
   Guess { code, order, slip, likelihood: slip.likelihood(heard, code) }

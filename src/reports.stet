@@ -99,6 +99,7 @@ pub fn describe(heard: [u8], verdict: Verdict, store: Store) -> List<Text> {
 fn heading(label: Str, heard: [u8], details: Str) -> Text {
   proved require label == "VALID " or label == "INVALID "
   proved require dashes.has_no_code_dash(details)
+  require heard.size == code_size or not heard.has('-')  // `speech.hear` drops every dash.
 
   claim result == label + with_dashes(heard) + ": " + details
   claim dashes.shows_no_code_but(heard, result)

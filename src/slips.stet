@@ -112,6 +112,12 @@ pub spec fn explains(slip: Slip, heard: [u8], meant: Code) -> Bool {
   }
 }
 
+pub proof fn slip_changes_code(slip: Slip, heard: Code, meant: Code) {
+  require explains(slip, heard, meant)
+
+  claim heard != meant by { cases slip }
+}
+
 // Without this character, the longer one would be the shorter.
 spec fn is_extra_at(longer: [u8], shorter: [u8], extra: Int) -> Bool {
   longer.size == shorter.size + 1
@@ -143,8 +149,24 @@ pub fn between(heard: Code, meant: Code) -> Slip? {
   }
 }
 
+pub spec fn is_dropped_or_extra(heard: [u8], meant: Code) -> Bool {
+  any at in 0..code_size + 1 {
+    is_extra_at(meant, heard, at) or is_extra_at(heard, meant, at)
+  }
+}
+
+pub spec fn is_two_slips(heard: [u8], meant: Code) -> Bool {
+  any slip: Slip {
+    slip is :two_wrong(_, _) | :swapped_and_wrong(_, _) | :two_swaps(_, _)
+      and explains(slip, heard, meant)
+  }
+}
+
 // Returns a slip that's only worth a guess if the code is known to be a real order's.
 pub fn wider_between(heard: [u8], meant: Code) -> Slip? {
+  claim if is_two_slips(heard, meant) or is_dropped_or_extra(heard, meant) { result is not none }
+  claim if result is some(slip) { explains(slip, heard, meant) }
+
   if codes.as_code(heard) is some(code) { return two_between(code, meant) }
   if extra_position(meant, heard) is some(at) { return :dropped(at) }
   :extra(try extra_position(heard, meant))
@@ -152,6 +174,11 @@ pub fn wider_between(heard: [u8], meant: Code) -> Slip? {
 
 // The two agree up to this position, so in a run of equal characters it's the last.
 fn extra_position(longer: [u8], shorter: [u8]) -> Size? {
+  claim if result is some(last) { is_extra_at(longer, shorter, last) }
+  claim every extra in 0..longer.size {
+    if is_extra_at(longer, shorter, extra) { result is some(last) and extra <= last }
+  }
+
   if longer.size != shorter.size + 1 { return none }
 
   var at = 0
@@ -161,6 +188,9 @@ fn extra_position(longer: [u8], shorter: [u8]) -> Size? {
 
 // Returns any two slips that share no position, however unlikely.
 fn two_between(heard: Code, meant: Code) -> Slip? {
+  claim if is_two_slips(heard, meant) { result is not none }
+  claim if result is some(slip) { explains(slip, heard, meant) }
+
   match differences(heard, meant) {
     [i, j] => :two_wrong(i, j)
     // Both of the next two fit ABA for BAB, and the earlier swap is the one to give.
@@ -186,6 +216,8 @@ pub fn differences(heard: [u8], meant: Code) -> List<Position> {
 
   var positions = List<Position>()
   for at in 0..code_size {
+    invariant positions.size <= at
+
     if heard.get(at) != meant[at] { positions.push(at) }
   }
 

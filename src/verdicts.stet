@@ -33,6 +33,17 @@ pub fn judge(heard: [u8], store: Store) -> Verdict {
   claim if result is :fails_check(guesses, _) { repairs.is_ranked(guesses) }
   claim if result is :fails_check(guesses, _) { repairs.is_complete(guesses, heard, store) }
 
+  // The wider guesses, and their kind of question, are only used if there's no likely guess.
+  claim if result is :fails_check(guesses, asked) {
+    if codes.as_code(heard) is some(whole) and not repairs.guesses_for(whole, store).is_empty() {
+      guesses == repairs.guesses_for(whole, store)
+        and asked == repairs.position_to_ask(whole, guesses)
+    } else {
+      guesses == repairs.wider_guesses_for(heard, store)
+        and asked == repairs.first_deciding_position(heard, guesses)
+    }
+  }
+
   code = codes.as_code(heard) else return repair_from_list(heard, store)
   order = codes.decode(code) else return repair(code, store)
   proof codes.order_has_one_code(code, codes.encode(order), order)
@@ -60,4 +71,24 @@ pub proof fn real_code_is_guessed(order: Order, heard: Code, store: Store) {
     and any guess in guesses { guess.code == codes.encode(order) and guess.order == order }
 
   slips.one_slip_fails(heard, codes.encode(order))
+}
+
+// With a list, nor does a dropped or an extra character.
+pub proof fn miscounted_code_is_guessed(order: Order, heard: [u8], store: Store) {
+  require store.orders is some(list) and list.notes.has(codes.encode(order))
+  require stores.is_possible(store, order)
+  require slips.is_dropped_or_extra(heard, codes.encode(order))
+
+  claim judge(heard, store) is :fails_check(guesses, _)
+    and any guess in guesses { guess.code == codes.encode(order) and guess.order == order }
+}
+
+// With a list, an agent is never sent to an order that nobody placed.
+pub proof fn unlisted_code_is_never_named(unlisted: Code, heard: [u8], store: Store) {
+  require store.orders is some(list) and not list.notes.has(unlisted)
+
+  claim if judge(heard, store) is :valid(_) { unlisted != heard }
+  claim if judge(heard, store) is :fails_check(guesses, _) {
+    every guess in guesses { guess.code != unlisted }
+  }
 }
