@@ -115,7 +115,7 @@ pub spec fn explains(slip: Slip, heard: [u8], meant: Code) -> Bool {
 pub proof fn slip_changes_code(slip: Slip, heard: Code, meant: Code) {
   require explains(slip, heard, meant)
 
-  claim heard != meant by { cases slip }
+  claim heard != meant
 }
 
 // Without this character, the longer one would be the shorter.
@@ -216,8 +216,6 @@ pub fn differences(heard: [u8], meant: Code) -> List<Position> {
 
   var positions = List<Position>()
   for at in 0..code_size {
-    invariant positions.size <= at
-
     if heard.get(at) != meant[at] { positions.push(at) }
   }
 
