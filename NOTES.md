@@ -1,7 +1,7 @@
 # Notes
 
 ## Open questions
-None.
+- **Should a group that spells a word be tried as written, when a character was dropped or added?** 117-912-VEX without its V is typed "117-912-EX". Outside three groups of three a known word is speech, so that's heard as the seven characters 117912X, and refused. We kept that reading, so rule 6 counts the characters that were heard. It affects about 1 in 400 such slips that are typed with dashes, and typing the code with no gaps gets the guess.
 
 ## Rules that must always hold
 1. A code that I was issued reads back as my order, and no other order has it.

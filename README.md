@@ -27,6 +27,28 @@ Build it with `stet release -o out/ordercode`, and put out/ on your PATH.
 
 The exit code is 0 for a code that's issued or valid, 1 for an invalid code (with or without guesses), and 2 for a request that's refused or can't be understood.
 
+## Checking against real orders
+`explain --orders FILE` only accepts or offers an order that's listed in the file, and is possible. `issue` refuses the option.
+
+    $ cat orders.txt
+    2MN-311-CEZ Account 63
+    2mn31cehz   Account 74
+
+    $ ordercode explain 2MN 31 CEZ --orders orders.txt --today 2027-01-07
+    INVALID 2MN31CEZ: has 8 characters, not 9
+    GUESS 1. 2MN-31C-EHZ: date 2027-01-07, warehouse 3, sequence 1347 (if character 8, H, was left out) [Account 74]
+    GUESS 2. 2MN-311-CEZ: date 2027-01-07, warehouse 3, sequence 1004 (if character 6, 1, was left out) [Account 63]
+    Ask about character 8: is it H as in Hotel?
+
+Each line has a code, in either case and with or without its two dashes. After spaces or tabs it may have a note, which is shown beside that order. Blank lines and space around a line are ignored, and a repeated code keeps its first line. The file is refused at the first line that has a bad code, or isn't UTF-8. A million lines take about half a second, and 140 MB.
+
+A list also allows more repairs:
+
+- **Two slips,** if none of the usual guesses is listed. Each is any wrong character, a `?` or a swap of neighbors, and they share no position.
+- **A dropped or an extra character,** if eight or ten were heard. These rank equally, so the newer order comes first.
+
+The question for these is about the first position where the best guess differs from what was heard and from every other guess. If there's none, it asks for the whole code again.
+
 ## Spoken forms
 `explain` takes any mix of these, in either case:
 
@@ -55,21 +77,22 @@ Codes use 31 characters: the digits, and the letters apart from I, L, O, Q and U
 | 8 | the sum of the first seven, weighted 7 to 13, modulo 31 | |
 | 9 | the same, weighted by the squares of 7 to 13 | |
 
-A repair supposes one wrong character, one swap of neighbors, or two characters that are both confusable. The table of confusable characters is in src/slips.stet. Its weights are estimates, and weren't measured on real calls.
+Without a list, a repair supposes one wrong character, one swap of neighbors, or two characters that are both confusable. The table of confusable characters is in src/slips.stet. Its weights are estimates, and weren't measured on real calls.
 
 ## What's proved, and what's tested
-The proofs begin once the options have been read, and what was said has become nine characters. They end at what's printed. These are proved:
+The proofs begin once the options and any list have been read, and what was said has become characters. They end at what's printed. An order is called *accepted* here if it's possible and, when there's a list, listed. These are proved:
 
 - An order's code decodes to that order, so no two orders share one.
 - `issue` prints the code of any possible order whose date a code can hold, and refuses every other.
 - Any one or two wrong characters, or a swap of unequal neighbors, fail the check.
-- A code is judged valid exactly when it's the unchanged code of a possible order. The report on any other begins with INVALID.
-- A repair is offered only if it passes the check and names a possible date and warehouse.
-- After one wrong character or one swap in a possible order's code, that code is among the guesses.
+- A code is judged valid exactly when it's the unchanged code of an accepted order. The report on any other begins with INVALID.
+- A repair is offered only if it passes the check and names an accepted order.
+- After one wrong character or one swap in an accepted order's code, that code is among the guesses. With a list, so it is after one dropped or extra character.
+- With a list, if none of the usual guesses is left, every accepted order that's two slips away is offered. Otherwise just the usual ones are.
 - Guesses are listed by their weight, and the newer order comes first in a tie.
-- If there's a guess, the question is about a position that the best one changes, and no guess with another code has the same character there.
-- The VALID line shows the code that was heard, and its order. Each guess has a line that begins with GUESS, its rank, its code and its order.
-- Only a GUESS line shows a code, written with its dashes, that passes the check and isn't the one that was heard. The only other line that draws on the guesses is the question, which is made from one position and one character.
+- For the usual guesses, the question is about a position that the best one changes, and no guess with another code has the same character there. For the list's further repairs, it's about the first such position, if there is one.
+- The VALID line shows the code that was heard, and its order. Each guess has a line that begins with GUESS, its rank, its code and its order. Each of those lines ends with the note that was read for its own order, if any.
+- Apart from what a note says, only a GUESS line shows a code, written with its dashes, that passes the check and isn't the one that was heard. The only other line that draws on the guesses is the question, which is made from one position and one character.
 - `explain` prints that whole report, and nothing else, to standard output.
 - Judging a code never panics, if Stet's library works as it says. The claims on the report and on `issue` cover the calls that don't panic.
 
@@ -77,9 +100,11 @@ These are only tested:
 
 - Reading written and spoken forms, and the words for saying a code back. Every word is checked against a separate list, in speech of every length up to a code's, and after every other word and a pause.
 - The table of confusable characters, each guess's weight, and finding the repairs of two confusable or missed characters. These are compared with a brute-force model that shares no code or table with the program (src/model.tests). A change to the table has to be made in both.
-- That no guess is listed twice, and that the question picks the most doubted of the best guess's positions.
+- The weights of two slips, and which account is given when several fit. Whole reports are compared with the same model, on lists that are crowded with similar codes. That also tests that no other note appears in the middle of a GUESS line.
+- Reading the list, and pairing each code with its note. test/million.sh runs a million lines through the built program.
+- That no guess is listed twice, and that for the usual guesses, the question picks the most doubted of the best one's positions.
 - That the layout and the checksum's weights are those in the table above.
 - Reading the options and the local date, the defaults, and passing them to the commands.
 - The wording of what a guess supposes, of the question and of the refusals, and the program's exit codes.
 
-Hearing and printing aren't proved free of panics. They keep a few checks at run time, such as that a code that's about to be written out is ASCII. Any other character has been refused by then.
+Hearing, reading the list and printing aren't proved free of panics. They keep a few checks at run time, such as that a code that's about to be written out is ASCII. Any other character has been refused by then.
