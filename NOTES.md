@@ -22,7 +22,7 @@
 - An unknown word of four letters or more is refused, unless just nine characters were typed, or eight to ten with a list. A shorter one is read as written.
 - A code with too few or too many characters is refused with what was heard, and isn't repaired, unless there's a list and it has eight or ten.
 - A code that passes the check but names an impossible or unlisted order is invalid, and gets no guesses, since any other code is at least three characters away.
-- Of two equally likely guesses, the newer order comes first: the later date, or on one date, the higher sequence number. The order of the list's lines never matters.
+- Of two equally likely guesses, the newer order comes first: the later date, or on one date, the higher sequence number. If those tie too, one slip comes before two, and then the earlier change comes first.
 - Positions count from 1, and leave out the dashes.
 - Warehouse 0 exists only if `--warehouses` lists it, so that 000-000-000 isn't valid by default.
 - A code in the list has both dashes or neither, and an O there isn't read as zero.

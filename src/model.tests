@@ -115,8 +115,8 @@ pub fn doubt(at: Int, heard: [u8], repairs: Map<Code, Int>) -> Int {
   total
 }
 
-// One way to get from what was heard to a code.
-pub data Account { weight: Int, words: Text }
+// One way to get from what was heard to a code. A whole account is weighed as in `likelihood`.
+pub data Account { weight: Int, words: Text, slip_count: Int = 1 }
 
 // One slip, which covers the positions from `start` up to `end`.
 data Step { start: Int, end: Int, account: Account }
@@ -162,7 +162,9 @@ pub fn account_of(heard: [u8], meant: Code) -> Account? {
 
   steps = steps_toward(heard, meant)
   for only in steps {
-    if undo(only, heard, meant) == meant { return only.account }
+    if undo(only, heard, meant) == meant {
+      return Account { ..only.account, weight: only.account.weight * 10_000 }
+    }
   }
 
   for first in steps {
@@ -171,6 +173,7 @@ pub fn account_of(heard: [u8], meant: Code) -> Account? {
         return Account {
           weight: first.account.weight * second.account.weight,
           words: "{first.account.words}, and {second.account.words}",
+          slip_count: 2,
         }
       }
     }

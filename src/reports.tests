@@ -51,7 +51,8 @@ fn ranked_candidates(heard: [u8], list: [Listed]) -> List<Candidate> {
     .filter_map(listed => Candidate { listed, account: try model.account_of(heard, listed.code) })
     .sorted_by(candidate => {
       Listed { code, order, .. } = candidate.listed
-      (-candidate.account.weight, -order.date.day_number(), -order.sequence, changed(heard, code))
+      Account { weight, slip_count, .. } = candidate.account
+      (-weight, -order.date.day_number(), -order.sequence, slip_count, changed(heard, code))
     })
 }
 
@@ -138,4 +139,14 @@ test "the report matches the model after a dropped or an extra character, and on
     added = concat([whole[..gap], [hearable[pick % hearable.size]], whole[gap..]])
     for heard in [dropped, doubled, added] { expect_report_matches_model(heard, list) }
   }
+}
+
+test "the report matches the model when one swap competes with two confusable characters" {
+  real = Order { date: date("2027-01-07"), warehouse: 3, sequence: 3 }
+  expect_report_matches_model("2MN300Y3B", orders_near(real, 0))
+}
+
+test "the report matches the model when one slip ties with two, in another warehouse" {
+  real = Order { date: date("2027-01-07"), warehouse: 3, sequence: 25 }
+  expect_report_matches_model("2MN300T5D", orders_near(real, 0))
 }
