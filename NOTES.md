@@ -1,17 +1,18 @@
 # Notes
 
 ## Open questions
-- **Should a group that spells a word be tried as written, when a character was dropped or added?** 117-912-VEX without its V is typed "117-912-EX". Outside three groups of three a known word is speech, so that's heard as the seven characters 117912X, and refused. We kept that reading, so rule 6 counts the characters that were heard. It affects about 1 in 400 such slips that are typed with dashes, and typing the code with no gaps gets the guess.
+- **Is `GUESS 2MN318TKB` the right brief answer for a repaired code?** The ticket for `--brief` asks for one short line with the best match's code, and doesn't mention guesses. SPEC.md says that a repaired code is always labeled (rule 5), and neither the exit code nor standard error reaches the clipboard. So the label is on the line, and the agent has to delete it after pasting. A bare code would need the owner to change that rule.
 
 ## Rules that must always hold
 1. A code that I was issued reads back as my order, and no other order has it.
 2. If I get any one character wrong, the code fails the check.
 3. If I swap two unequal neighbors, the code fails the check.
 4. I'm only offered a repair that passes the check and names a possible date and warehouse.
-5. A repaired code is always labeled as a guess, even if the list of orders leaves no other. Only the very code that I gave is ever called valid.
+5. A repaired code is always labeled as a guess, even in a brief answer, or if the list of orders leaves no other. Only the very code that I gave is ever called valid, or is a brief answer with no label.
 6. After one wrong character or one swap, my real code is among the guesses. With a list, that holds if my order is listed and possible, and after one dropped or extra character too.
 7. With a list, no order is called valid or offered unless it's listed and possible.
 8. A note is only shown beside its own order.
+9. The brief answer never names a different order from the one that the full report puts first, and its exit code is the same.
 
 ## Other rules
 - The letter O, "oh" and "Oscar" are read as zero, which isn't a repair. I, L, Q and U fail the check, and get guesses.

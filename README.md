@@ -62,7 +62,8 @@ The question for these is about the first position where the best guess differs 
 A comma keeps numbers apart: `twenty, three` is 203.
 
 ## Limits
-- **Three groups of three are read as written,** whatever they spell. So `2MN 3MG ten` is 2MN-3MG-TEN, even if the customer meant 10. In any other layout a known word is speech, so `2MN-3M-TEN` has only seven characters. Type such a code with no gaps.
+- **Three groups of three are read as written,** whatever they spell. So `2MN 3MG ten` is 2MN-3MG-TEN, even if the customer meant 10.
+- **In any other layout a known word is speech,** even if a character was dropped or added. So 117-912-VEX without its V, typed as `117-912-EX`, is heard as the seven characters 117912X, and is refused even with a list. Type such a code with no gaps, as `117912EX`.
 - **Some speech isn't understood.** "Three hundred" isn't. An example is one word, so in "Y as in yo-yo" or "N as in New York" the second is taken for more of the code. A `?` that touches a word, as in "kay?", makes it written characters. Retype a code that's said in these ways.
 - **All machines are assumed to be in one time zone.** Otherwise a code that's just been issued may be "after today", and so invalid, for an agent further west. Set the same TZ on every machine.
 
