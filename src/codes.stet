@@ -140,6 +140,13 @@ pub fn grouped(code: [u8]) -> Text {
   if code.size == code_size { "{text[..3]}-{text[3..6]}-{text[6..]}" } else { text }
 }
 
+// Writes a code with no dashes, as the store's order system takes it.
+pub fn ungrouped(code: Code) -> Text {
+  require code.is_ascii()
+
+  code.utf8() else panic("ASCII is UTF-8")
+}
+
 fn split(number: ThreeDigits) -> [Digit; 3] {
   claim join(result[0], result[1], result[2]) == number
 

@@ -17,6 +17,7 @@ data Options {
   since: Date = codes.first_date,  // the earliest possible date of an order
   today: Date?,  // the latest possible date of an order, if it isn't the local date
   orders: cli.File?,  // for explain, a list of the store's real orders
+  brief: Bool,  // for explain, print just the best match's code, after GUESS if it's a repair
   command: Command,
 }
 
@@ -49,7 +50,7 @@ const exit_refused: u8 = 2
 
 // Apart from help and refusals, all that's printed comes under the claims on the two commands.
 claim never uses Stdout except [issue, explain, cli.read, cli.report]
-claim never uses Log except [io.report, cli.read, cli.report]
+claim never uses Log except [explain, io.report, cli.read, cli.report]
 
 fn main() -> u8 {
   options = cli.read<Options>("ordercode") catch e { return cli.report(e) }
@@ -63,11 +64,15 @@ fn run(options: Options) -> u8 {
     fail Refusal { message: "--orders is only for explain" }
   }
 
+  if options.command is :issue(_, _, _) and options.brief {
+    fail Refusal { message: "--brief is only for explain" }
+  }
+
   store = store_of(options)
   match options.command {
     :issue(warehouse, sequence, Issue { date }) =>
       issue(store, date else store.today, warehouse, sequence)
-    :explain(words) => explain(store, words.join(" "))
+    :explain(words) => explain(store, words.join(" "), options.brief)
   }
 }
 
@@ -125,7 +130,7 @@ fn issue(store: Store, date: Date, warehouse: Warehouse, sequence: Sequence) -> 
 
 spec fn as_lines(lines: [Text]) -> [u8] { lines.flat_map(line => "{line}\n".bytes) }
 
-fn explain(store: Store, said: Str) -> u8 {
+fn explain(store: Store, said: Str, is_brief: Bool) -> u8 {
   claim if speech.hear(said, slack_for(store)) returns code {
     succeeds
       and io.printed() == as_lines(reports.describe(code, verdicts.judge(code, store), store))
@@ -134,12 +139,22 @@ fn explain(store: Store, said: Str) -> u8 {
     fails and io.printed() == ""
   }
 
+  claim never uses Log except [io.print_error]
+
   heard = speech.hear(said, slack_for(store)) catch unclear {
     fail Refusal { message: reports.describe_unclear(unclear) }
   }
 
   verdict = verdicts.judge(heard, store)
-  print_lines(reports.describe(heard, verdict, store))
+  report = reports.describe(heard, verdict, store)
+  if not is_brief {
+    print_lines(report)
+  } else if reports.describe_briefly(verdict) is some(answer) {
+    Console.print(answer)
+  } else {
+    io.print_error(report[0])
+  }
+
   if verdict is :valid(_) { exit_ok } else { exit_bad_code }
 }
 

@@ -402,3 +402,85 @@ test "eight or ten characters need a list, though it may be empty" with scenario
     expect ordercode("explain 2MN-318-TKBB") == refused(`"TKBB" isn't a known word for a character`)
   })
 }
+
+test "a known word is speech even if a character was dropped, unless there are no gaps"
+    with scenarios {
+  with_tool(() => {
+    for arguments in ["117-912-EX", "117-912-EX --brief"] {
+      expect explain_with("117-912-VEX Account 26\n", arguments)
+        == refused(`a code has 9 characters, but "117912X" has 7`)
+    }
+
+    expect explain_with("117-912-VEX", "117912EX --brief") == printed(1, "GUESS 117912VEX")
+  })
+}
+
+test "the brief answer for a valid code is that code, in capitals with no dashes" with scenarios {
+  with_tool(() => {
+    expect ordercode("explain 'two em N as in Nancy, three eighteen, TK B as in boy' --brief")
+      == printed(0, "2MN318TKB")
+    expect ordercode("explain --brief 2mk-7oo-cd3") == printed(0, "2MK700CD3")
+
+    orders = "2MN-311-CEZ Account 63\n2MN-318-TKB Account 41, replaces 2MN-311-CEZ\n"
+    expect explain_with(orders, "2mn 318 tkb --brief") == printed(0, "2MN318TKB")
+  })
+}
+
+test "the brief answer for a repair is the first guess, and is labeled" with scenarios {
+  with_tool(() => {
+    expect ordercode("explain 2MN-318-PKB --brief") == printed(1, "GUESS 2MN318TKB")
+    expect ordercode("explain '2MN-3?8-TKB' --brief") == printed(1, "GUESS 2MN318TKB")
+    expect ordercode("explain 2AV-311-GKC --brief") == printed(1, "GUESS 2KW311GKC")  // A tie.
+    for (orders, heard, answer) in [
+      ("2MN-31K-PK3 Account 52", "2MN-318-PKB", "GUESS 2MN31KPK3"),
+      ("2MN-318-TKB Replaces 2MN-311-CEZ", "M23-N18-TKB", "GUESS 2MN318TKB"),
+      ("2MN-311-CEZ\n2MN-31C-EHZ", "2MN 31 CEZ", "GUESS 2MN31CEHZ"),
+      ("2MN-318-TKB", "2MN-318-TKBB", "GUESS 2MN318TKB"),
+    ] {
+      expect explain_with(orders, "{heard} --brief") == printed(1, answer)
+    }
+  })
+}
+
+fn unmatched(reason: Str) -> CommandResult { CommandResult { exit_code: 1, stderr: "{reason}\n" } }
+
+test "with no match, --brief only prints the report's first line, to standard error"
+    with scenarios {
+  with_tool(() => {
+    expect explain_with("2MN-311-CEZ Account 63\n", "2MN-318-TKB --brief")
+      == unmatched("INVALID 2MN-318-TKB: passes the check, but it isn't in the list of orders")
+    expect ordercode("explain 2MN-318-TKB --brief --warehouses 1,2")
+      == unmatched("INVALID 2MN-318-TKB: passes the check, but there is no warehouse 3")
+    expect run_command("explain 2MN-318-TKB --brief --today 2027-01-06") == unmatched(
+      "INVALID 2MN-318-TKB: passes the check, but 2027-01-07 is after today, 2027-01-06"
+    )
+    expect ordercode("explain '2MN-???-TKB' --brief")
+      == unmatched("INVALID 2MN-???-TKB: fails the check")
+    expect explain_with("", "2MN-318-TK --brief")
+      == unmatched("INVALID 2MN318TK: has 8 characters, not 9")
+  })
+}
+
+test "--brief doesn't change a refusal" with scenarios {
+  with_tool(() => {
+    for arguments in [
+      "2MN-318-TK",
+      "2MN 318 TKB as in dog",
+      "2MN-318-TKB --since 2027-01-08",
+      "2MN-318-TKB --orders lost.txt",
+    ] {
+      full = ordercode("explain {arguments}")
+      expect full.exit_code == 2
+      expect ordercode("explain {arguments} --brief") == full
+    }
+  })
+}
+
+test "--brief is in the help, takes no value, and is refused by issue" with scenarios {
+  with_tool(() => {
+    expect ordercode("explain --help").stdout.contains("  --brief  ")
+    expect ordercode("explain 2MN-318-TKB --brief=yes").exit_code == 2
+    expect ordercode("issue 3 1234 --date 2027-01-07 --brief")
+      == refused("--brief is only for explain")
+  })
+}

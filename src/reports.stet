@@ -96,6 +96,16 @@ pub fn describe(heard: [u8], verdict: Verdict, store: Store) -> List<Text> {
   }
 }
 
+// Returns one line with the best match's code, or none if nothing matches. A repair keeps its
+// label, since nothing but this line reaches the clipboard.
+pub fn describe_briefly(verdict: Verdict) -> Text? {
+  match verdict {
+    :valid(order) => codes.ungrouped(codes.encode(order))
+    :impossible(_, _) => none
+    :fails_check(guesses, _) => guesses.first().map(best => "GUESS {codes.ungrouped(best.code)}")
+  }
+}
+
 fn heading(label: Str, heard: [u8], details: Str) -> Text {
   proved require label == "VALID " or label == "INVALID "
   proved require dashes.has_no_code_dash(details)
@@ -114,7 +124,7 @@ fn describe_failure(size: Size) -> Text {
   if size == code_size { "fails the check" } else { "has {size} characters, not {code_size}" }
 }
 
-// This is the only place where a repaired code is put into words.
+// This is the only place where the full report puts a repaired code into words.
 fn describe_guesses(heard: [u8], guesses: [Guess], store: Store) -> List<Text> {
   claim result.size == guesses.size
   claim every line in result { line.starts_with("GUESS ") }

@@ -90,7 +90,12 @@ fn expected_lines(heard: [u8], list: [Listed]) -> List<Text> {
 
 fn expect_report_matches_model(heard: [u8], list: [Listed]) {
   store = store_with(list)
-  expect describe(heard, verdicts.judge(heard, store), store)[1..] == expected_lines(heard, list)
+  verdict = verdicts.judge(heard, store)
+  expected = expected_lines(heard, list)
+  expect describe(heard, verdict, store)[1..] == expected
+
+  best = expected[0].strip_prefix("GUESS 1. ").map(rest => rest.cut(':').0.replace("-", ""))
+  expect describe_briefly(verdict) == best.map(code => "GUESS {code}")
 }
 
 type Mistake = wrong(at: u8, pick: u8) | missed(at: u8) | swap(at: u8)

@@ -22,11 +22,11 @@ awk 'BEGIN {
       }
 }' > orders.txt
 
-# Explains a code, and checks the exit code and a line of the output. A caller is waiting, so a run
-# should take under a second. The limit here leaves room for a busy machine.
+# Explains a code, with any options after it, and checks the exit code and a line of the output. A
+# caller is waiting, so a run should take under a second. The limit leaves room for a busy machine.
 explain() {
   status=0
-  timeout 20 "$PROGRAM" explain "$1" --orders orders.txt --today 2027-01-07 > out 2>&1 || status=$?
+  timeout 20 "$PROGRAM" explain $1 --orders orders.txt --today 2027-01-07 > out 2>&1 || status=$?
   [ "$status" = "$2" ] || { echo "$1: exit code $status, not $2"; exit 1; }
   grep -q -- "$3" out || { echo "$1: no '$3' in: $(head -c 500 out)"; exit 1; }
 }
@@ -37,6 +37,10 @@ explain 2MN-618-TJ1 1 "isn't in the list of orders$"
 for heard in 2MN-318-PKB M2N-318-TBK 2MN-38-TKB 2MN-318-TKBB; do
   explain "$heard" 1 "^GUESS [0-9]*\. $order"
 done
+
+explain '2MN-318-TKB --brief' 0 '^2MN318TKB$'
+explain '2MN-318-TKBB --brief' 1 '^GUESS 2MN318TKB$'
+explain '2MN-618-TJ1 --brief' 1 "isn't in the list of orders$"
 
 echo 2MN-318-PKB >> orders.txt
 explain 2MN-318-TKB 2 'line 1000001 '

@@ -29,6 +29,13 @@ run 1 explain "$(echo "$code" | sed 's/-3/-E/')"
 has out "^GUESS 1\. $code"
 has out '^Ask about character 4: is it the number three?$'
 
+run 0 explain "$code" --brief
+has out "^$(echo "$code" | tr -d -)$"
+
+run 1 explain "$code" --brief --warehouses 1,2
+[ ! -s out ] || { echo "--brief printed an impossible order: $(cat out)"; exit 1; }
+has err "^INVALID $code: passes the check, but there is no warehouse 3$"
+
 # About as many words as a command line holds.
 run 2 explain $(yes 'double seven' | head -n 20000)
 has err 'has 40000$'
