@@ -144,6 +144,8 @@ pub fn grouped(code: [u8]) -> Text {
 pub fn ungrouped(code: Code) -> Text {
   require code.is_ascii()
 
+  claim result == code[..]
+
   code.utf8() else panic("ASCII is UTF-8")
 }
 

@@ -133,13 +133,29 @@ spec fn as_lines(lines: [Text]) -> [u8] { lines.flat_map(line => "{line}\n".byte
 fn explain(store: Store, said: Str, is_brief: Bool) -> u8 {
   claim if speech.hear(said, slack_for(store)) returns code {
     succeeds
-      and io.printed() == as_lines(reports.describe(code, verdicts.judge(code, store), store))
+      and io.printed()
+        == if not is_brief {
+          as_lines(reports.describe(code, verdicts.judge(code, store), store))
+        } else if reports.describe_briefly(verdicts.judge(code, store)) is some(answer) {
+          answer.bytes + "\n"
+        } else {
+          ""
+        }
       and result == if verdicts.judge(code, store) is :valid(_) { 0 } else { 1 }
   } else {
     fails and io.printed() == ""
   }
 
+  // Standard error is only used to say why there's no brief answer.
   claim never uses Log except [io.print_error]
+  claim if is_brief
+      and speech.hear(said, slack_for(store)) returns code
+      and reports.describe_briefly(verdicts.judge(code, store)) is none {
+    io.print_error.calls.size == 1
+      and io.print_error(reports.describe(code, verdicts.judge(code, store), store)[0]) called
+  } else {
+    io.print_error never called
+  }
 
   heard = speech.hear(said, slack_for(store)) catch unclear {
     fail Refusal { message: reports.describe_unclear(unclear) }

@@ -99,10 +99,57 @@ pub fn describe(heard: [u8], verdict: Verdict, store: Store) -> List<Text> {
 // Returns one line with the best match's code, or none if nothing matches. A repair keeps its
 // label, since nothing but this line reaches the clipboard.
 pub fn describe_briefly(verdict: Verdict) -> Text? {
+  claim match verdict {
+    :valid(order) => result is some(line) and line == codes.encode(order)[..]
+    :fails_check([best, ..], _) => result is some(line) and line == "GUESS " + best.code[..]
+    else => result is none
+  }
+
   match verdict {
     :valid(order) => codes.ungrouped(codes.encode(order))
     :impossible(_, _) => none
     :fails_check(guesses, _) => guesses.first().map(best => "GUESS {codes.ungrouped(best.code)}")
+  }
+}
+
+// The brief answer names the order that the full report puts first, and is only missing if the
+// report offers none.
+pub proof fn brief_answer_agrees(
+  heard: [u8],
+  store: Store,
+  verdict: Verdict,
+  report: List<Text>,
+  brief: Text?,
+) {
+  require verdict == verdicts.judge(heard, store)
+  require report == describe(heard, verdict, store) and brief == describe_briefly(verdict)
+
+  claim match brief {
+    some(answer) if answer.starts_with("GUESS ") =>
+      report[1].starts_with("GUESS 1. " + with_dashes(answer.bytes[6..]) + ": ")
+    some(answer) => report[0].starts_with("VALID " + with_dashes(answer) + ": ")
+    none => report.size == 2 and report[0].starts_with("INVALID ") and report[1] == ask_again
+  }
+
+  if verdict is :fails_check([best, ..], _) {
+    prove brief is some(line) and line.starts_with("GUESS ") and line.bytes[6..] == best.code[..]
+    prove report[1].starts_with(guess_line_start(1, best))
+    prove signed_decimal(1) == "1"
+    prove report[1].starts_with("GUESS 1. " + with_dashes(best.code) + ": ")
+  } else if verdict is :valid(_) {
+    prove brief is some(line) and line == heard
+    prove heard[5] != ' '
+    prove report[0].starts_with("VALID " + with_dashes(heard) + ": ")
+  }
+}
+
+// An agent never pastes an impossible or unlisted order, or a repair that looks like a sure answer.
+pub proof fn brief_answer_is_safe_to_paste(heard: [u8], store: Store) {
+  claim if describe_briefly(verdicts.judge(heard, store)) is some(answer) {
+    codes.as_code(answer.bytes.last_items(code_size)) is some(code)
+      and codes.decode(code) is some(order)
+      and stores.accepts(store, order)
+      and (answer == heard or answer == "GUESS " + code[..])
   }
 }
 
