@@ -131,16 +131,7 @@ pub proof fn brief_answer_agrees(
     none => report.size == 2 and report[0].starts_with("INVALID ") and report[1] == ask_again
   }
 
-  if verdict is :fails_check([best, ..], _) {
-    prove brief is some(line) and line.starts_with("GUESS ") and line.bytes[6..] == best.code[..]
-    prove report[1].starts_with(guess_line_start(1, best))
-    prove signed_decimal(1) == "1"
-    prove report[1].starts_with("GUESS 1. " + with_dashes(best.code) + ": ")
-  } else if verdict is :valid(_) {
-    prove brief is some(line) and line == heard
-    prove heard[5] != ' '
-    prove report[0].starts_with("VALID " + with_dashes(heard) + ": ")
-  }
+  prove signed_decimal(1) == "1"  // This is how the first guess's rank is written.
 }
 
 // An agent never pastes an impossible or unlisted order, or a repair that looks like a sure answer.
