@@ -49,6 +49,19 @@ A list also allows more repairs:
 
 The question for these is about the first position where the best guess differs from what was heard and from every other guess. If there's none, it asks for the whole code again.
 
+## A brief answer
+`explain --brief` prints one line for the clipboard, with the best match's code in capitals and without dashes. It works with every other option of `explain`, and `issue` refuses it.
+
+    $ ordercode explain two em N as in Nancy, three eighteen, TK B as in boy --brief
+    2MN318TKB
+
+    $ ordercode explain 2MN-318-PKB --brief --today 2027-01-07
+    GUESS 2MN318TKB
+
+A repaired code is labeled here too. It's the full report's first guess, and may be someone else's order, so confirm it with the caller.
+
+An impossible or unlisted order is no match. When nothing matches, standard output is empty, and the full report's first line goes to standard error. Hearing, refusals and exit codes are the same as without `--brief`, so a guess exits with 1.
+
 ## Spoken forms
 `explain` takes any mix of these, in either case:
 
@@ -94,8 +107,10 @@ The proofs begin once the options and any list have been read, and what was said
 - For the usual guesses, the question is about a position that the best one changes, and no guess with another code has the same character there. For the list's further repairs, it's about the first such position, if there is one.
 - The VALID line shows the code that was heard, and its order. Each guess has a line that begins with GUESS, its rank, its code and its order. Each of those lines ends with the note that was read for its own order, if any.
 - Apart from what a note says, only a GUESS line shows a code, written with its dashes, that passes the check and isn't the one that was heard. The only other line that draws on the guesses is the question, which is made from one position and one character.
-- `explain` prints that whole report, and nothing else, to standard output.
-- Judging a code never panics, if Stet's library works as it says. The claims on the report and on `issue` cover the calls that don't panic.
+- Without `--brief`, `explain` prints that whole report, and nothing else, to standard output.
+- With `--brief`, it prints just the code of the VALID line, or GUESS and the code of the first guess. That's always an accepted order's code, and only the very code that was heard goes unlabeled. If the report has neither line, its first line goes to standard error, and nothing to standard output.
+- With or without `--brief`, `explain` returns 0 for a code that's judged valid, and 1 for any other.
+- Judging a code never panics, if Stet's library works as it says. The claims on the report, the brief answer and `issue` cover the calls that don't panic.
 
 These are only tested:
 
