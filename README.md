@@ -94,33 +94,37 @@ Codes use 31 characters: the digits, and the letters apart from I, L, O, Q and U
 Without a list, a repair supposes one wrong character, one swap of neighbors, or two characters that are both confusable. The table of confusable characters is in src/slips.stet. Its weights are estimates, and weren't measured on real calls.
 
 ## What's proved, and what's tested
-The proofs begin once the options and any list have been read, and what was said has become characters. They end at what's printed. An order is called *accepted* here if it's possible and, when there's a list, listed. These are proved:
+The proofs begin once the options and any list have been read, and what was said has become characters and hasn't been refused for its length. They end at what's printed.
+
+An order is called *accepted* here if it's possible and, when there's a list, listed. The *usual* guesses are the kinds that need no list: one wrong character, one swap, or two confusable or missed characters. These are proved:
 
 - An order's code decodes to that order, so no two orders share one.
 - `issue` prints the code of any possible order whose date a code can hold, and refuses every other.
 - Any one or two wrong characters, or a swap of unequal neighbors, fail the check.
 - A code is judged valid exactly when it's the unchanged code of an accepted order. The report on any other begins with INVALID.
 - A repair is offered only if it passes the check and names an accepted order.
-- After one wrong character or one swap in an accepted order's code, that code is among the guesses. With a list, so it is after one dropped or extra character.
+- After one wrong character or one swap in an accepted order's code, that code is among the guesses. With a list, the same holds after one dropped or extra character, though letting eight or ten characters through is only tested.
 - With a list, if none of the usual guesses is left, every accepted order that's two slips away is offered. Otherwise just the usual ones are.
 - Guesses are listed by their weight, and the newer order comes first in a tie.
-- For the usual guesses, the question is about a position that the best one changes, and no guess with another code has the same character there. For the list's further repairs, it's about the first such position, if there is one.
+- The position chosen for the question is one where the best guess differs from what was heard, and from every other code that's guessed. For the usual guesses there always is one. For the list's further repairs, the first is chosen, if there's any.
 - The VALID line shows the code that was heard, and its order. Each guess has a line that begins with GUESS, its rank, its code and its order. Each of those lines ends with the note that was read for its own order, if any.
-- Apart from what a note says, only a GUESS line shows a code, written with its dashes, that passes the check and isn't the one that was heard. The only other line that draws on the guesses is the question, which is made from one position and one character.
+- In the full report, a repaired code appears only on a GUESS line, unless a note mentions it. The question gives away just one of its characters.
 - Without `--brief`, `explain` prints that whole report, and nothing else, to standard output.
 - With `--brief`, it prints just the code of the VALID line, or GUESS and the code of the first guess. That's always an accepted order's code, and only the very code that was heard goes unlabeled. If the report has neither line, its first line goes to standard error, and nothing to standard output.
-- With or without `--brief`, `explain` returns 0 for a code that's judged valid, and 1 for any other.
+- With or without `--brief`, `explain` chooses exit code 0 for a code that's judged valid, and 1 for one that's judged invalid.
 - Judging a code never panics, if Stet's library works as it says. The claims on the report, the brief answer and `issue` cover the calls that don't panic.
 
 These are only tested:
 
-- Reading written and spoken forms, and the words for saying a code back. Every word is checked against a separate list, in speech of every length up to a code's, and after every other word and a pause.
+- Reading written and spoken forms, which lengths are refused, and the words for saying a code back. Every word is checked against a separate list, in speech of every length up to a code's, and after every other word and a pause.
 - The table of confusable characters, each guess's weight, and finding the repairs of two confusable or missed characters. These are compared with a brute-force model that shares no code or table with the program (src/model.tests). A change to the table has to be made in both.
 - The weights of two slips, and which account is given when several fit. Whole reports are compared with the same model, on lists that are crowded with similar codes. That also tests that no other note appears in the middle of a GUESS line.
 - Reading the list, and pairing each code with its note. test/million.sh runs a million lines through the built program.
 - That no guess is listed twice, and that for the usual guesses, the question picks the most doubted of the best one's positions.
 - That the layout and the checksum's weights are those in the table above.
 - Reading the options and the local date, the defaults, and passing them to the commands.
-- The wording of what a guess supposes, of the question and of the refusals, and the program's exit codes.
+- The words for what a guess supposes and for the question, including the positions and characters that they name.
+- The reason that's given for an invalid code or a refusal.
+- That the program exits with the code that was chosen, or with 2 after a refusal.
 
 Hearing, reading the list and printing aren't proved free of panics. They keep a few checks at run time, such as that a code that's about to be written out is ASCII. Any other character has been refused by then.
