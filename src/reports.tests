@@ -61,7 +61,21 @@ fn changed(heard: [u8], meant: Code) -> List<Position> {
   positions.filter(at => at >= heard.size or heard[at] != meant[at])
 }
 
-// The lines that follow the heading.
+// `best_weight` is the first guess's, or 0 if there's none.
+fn expected_heading(heard: [u8], list: [Listed], best_weight: Int) -> Text {
+  whole =
+    codes.as_code(heard) else return "INVALID {grouped(heard)}: has {heard.size} characters, not 9"
+  may_be_newer = model.repairs_of(whole).any(
+    (meant, weight) => codes.decode(meant) is some(order)
+      and is_possible(order)
+      and not list.any(listed => listed.code == meant)
+      and not list.any(listed => is_possible(listed.order) and listed.order.date > order.date)
+      and weight > best_weight
+  )
+  warning = if may_be_newer { ", and may be newer than the list of orders" } else { "" }
+  "INVALID {grouped(heard)}: fails the check{warning}"
+}
+
 fn expected_lines(heard: [u8], list: [Listed]) -> List<Text> {
   candidates = ranked_candidates(heard, list)
   likely = candidates.filter(
@@ -69,9 +83,9 @@ fn expected_lines(heard: [u8], list: [Listed]) -> List<Text> {
       and model.likelihood(whole, candidate.listed.code) is not none
   )
   offered = if likely.is_empty() { candidates } else { likely }
-  best = offered.first()?.listed.code else return ["Ask for the whole code again."]
+  var lines: List<Text> = [expected_heading(heard, list, offered.first()?.account.weight else 0)]
+  best = offered.first()?.listed.code else return lines + ["Ask for the whole code again."]
 
-  var lines = List<Text>()
   for index, candidate in offered {
     Listed { code, order, note } = candidate.listed
     details = "{describe_order(order)} (if {candidate.account.words}) [{note}]"
@@ -92,9 +106,9 @@ fn expect_report_matches_model(heard: [u8], list: [Listed]) {
   store = store_with(list)
   verdict = verdicts.judge(heard, store)
   expected = expected_lines(heard, list)
-  expect describe(heard, verdict, store)[1..] == expected
+  expect describe(heard, verdict, store) == expected
 
-  best = expected[0].strip_prefix("GUESS 1. ").map(rest => rest.cut(':').0.replace("-", ""))
+  best = expected[1].strip_prefix("GUESS 1. ").map(rest => rest.cut(':').0.replace("-", ""))
   expect describe_briefly(verdict) == best.map(code => "GUESS {code}")
 }
 
@@ -122,6 +136,30 @@ test "the report matches the model after one, two or three mistakes" (
   real = Order { date: date("2027-01-07"), warehouse: 3, sequence }
   list = orders_near(real, seed)
   for count in 1..=3 {
+    heard = garbled(codes.encode(real), mistakes[..count])
+    if not model.passes_check(heard) { expect_report_matches_model(heard, list) }
+  }
+}
+
+type DaysOld = Int where -1 <= it <= 2
+
+test "the report matches the model when the caller's order is missing from the list" (
+  sequence: Sequence,
+  seed: u8,
+  days_old: DaysOld,
+  mistakes: [Mistake; 2],
+) {
+  set_time_limit(120s)
+  real = Order { date: date("2027-01-07"), warehouse: 3, sequence }
+  exported = time.Date.from_day_number(real.date.day_number() - days_old)
+
+  // Impossible orders stay, however late they are, since they don't show that the list is fresh.
+  closed = Order { ..real, date: date("2027-01-08"), warehouse: 26 }
+  list = orders_near(real, seed).filter(
+    listed => listed.order != real
+      and (listed.order.date <= exported or not is_possible(listed.order))
+  ) + [Listed { code: codes.encode(closed), order: closed, note: "Closed warehouse" }]
+  for count in 1..=2 {
     heard = garbled(codes.encode(real), mistakes[..count])
     if not model.passes_check(heard) { expect_report_matches_model(heard, list) }
   }
