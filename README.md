@@ -49,6 +49,25 @@ A list also allows more repairs:
 
 The question for these is about the first position where the best guess differs from what was heard and from every other guess. If there's none, it asks for the whole code again.
 
+### An order that's newer than the list
+An unlisted order is never offered, so if the list is out of date, the guesses may all be other people's orders. The first line warns of that:
+
+    $ cat orders.txt
+    2KN-21K-4FN Account 52
+
+    $ ordercode explain 2MN-218-4FN --orders orders.txt --today 2027-01-07
+    INVALID 2MN-218-4FN: fails the check, and may be newer than the list of orders
+    GUESS 1. 2KN-21K-4FN: date 2026-12-07, warehouse 2, sequence 1554 (if character 2 is K, not M, and character 6 is K, not 8) [Account 52]
+    Ask about character 2: is it K as in Kilo?
+
+The warning is given when nine characters fail the check, and some guess that would be offered without the list meets all of these:
+
+- It's unlisted.
+- No listed, possible order has a later date.
+- It weighs strictly more than the first guess shown, or none is shown.
+
+That code isn't named, and the warning changes no guess, question or exit code.
+
 ## A brief answer
 `explain --brief` prints one line for the clipboard, with the best match's code in capitals and without dashes. It works with every other option of `explain`, and `issue` refuses it.
 
@@ -60,7 +79,7 @@ The question for these is about the first position where the best guess differs 
 
 A repaired code is labeled here too. It's the full report's first guess, and may be someone else's order, so confirm it with the caller.
 
-An impossible or unlisted order is no match. When nothing matches, standard output is empty, and the full report's first line goes to standard error. Hearing, refusals and exit codes are the same as without `--brief`, so a guess exits with 1.
+An impossible or unlisted order is no match. When nothing matches, standard output is empty, and the full report's first line goes to standard error. A first line that warns of an order that's newer than the list goes there too, once, even if there's a guess. Hearing, refusals and exit codes are the same as without `--brief`, so a guess exits with 1.
 
 ## Spoken forms
 `explain` takes any mix of these, in either case:

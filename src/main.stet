@@ -146,11 +146,12 @@ fn explain(store: Store, said: Str, is_brief: Bool) -> u8 {
     fails and io.printed() == ""
   }
 
-  // Standard error is only used to say why there's no brief answer.
+  // Standard error is only used to say why there's no brief answer, or to warn about one.
   claim never uses Log except [io.print_error]
   claim if is_brief
       and speech.hear(said, slack_for(store)) returns code
-      and reports.describe_briefly(verdicts.judge(code, store)) is none {
+      and (reports.describe_briefly(verdicts.judge(code, store)) is none
+        or verdicts.judge(code, store) is :fails_check(_, _, true)) {
     io.print_error.calls.size == 1
       and io.print_error(reports.describe(code, verdicts.judge(code, store), store)[0]) called
   } else {
@@ -163,12 +164,12 @@ fn explain(store: Store, said: Str, is_brief: Bool) -> u8 {
 
   verdict = verdicts.judge(heard, store)
   report = reports.describe(heard, verdict, store)
-  if not is_brief {
-    print_lines(report)
-  } else if reports.describe_briefly(verdict) is some(answer) {
-    Console.print(answer)
+  if is_brief {
+    answer = reports.describe_briefly(verdict)
+    if answer is none or verdict.may_be_newer_than_list() { io.print_error(report[0]) }
+    if answer is some(line) { Console.print(line) }
   } else {
-    io.print_error(report[0])
+    print_lines(report)
   }
 
   if verdict is :valid(_) { exit_ok } else { exit_bad_code }

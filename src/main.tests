@@ -265,7 +265,7 @@ test "only listed guesses are offered, and the question is chosen from them" wit
       Ask about character 7: is it T as in Tango?
       """)
     expect explain_with("2MN-31K-PK3 Account 52\n", "2MN-318-PKB") == printed(1, """
-      INVALID 2MN-318-PKB: fails the check
+      INVALID 2MN-318-PKB: fails the check, and may be newer than the list of orders
       GUESS 1. 2MN-31K-PK3: date 2027-01-07, warehouse 3, sequence 1572 (if character 6 is K, not 8, and character 9 is 3, not B) [Account 52]
       Ask about character 6: is it K as in Kilo?
       """)
@@ -351,7 +351,7 @@ test "a tie between warehouses doesn't depend on the order of the list" with sce
   with_tool(() => {
     for orders in ["2MN-418-TYJ\n2MN-518-T8T", "2MN-518-T8T\n2MN-418-TYJ"] {
       expect explain_with(orders, "2MN-?18-TYT") == printed(1, """
-        INVALID 2MN-?18-TYT: fails the check
+        INVALID 2MN-?18-TYT: fails the check, and may be newer than the list of orders
         GUESS 1. 2MN-518-T8T: date 2027-01-07, warehouse 5, sequence 1234 (if character 4 is 5, and character 8 is 8, not Y)
         GUESS 2. 2MN-418-TYJ: date 2027-01-07, warehouse 4, sequence 1234 (if character 4 is 4, and character 9 is J, not T)
         Ask about character 4: is it the number five?
@@ -432,12 +432,16 @@ test "the brief answer for a repair is the first guess, and is labeled" with sce
     expect ordercode("explain '2MN-3?8-TKB' --brief") == printed(1, "GUESS 2MN318TKB")
     expect ordercode("explain 2AV-311-GKC --brief") == printed(1, "GUESS 2KW311GKC")  // A tie.
     for (orders, heard, answer) in [
-      ("2MN-31K-PK3 Account 52", "2MN-318-PKB", "GUESS 2MN31KPK3"),
       ("2MN-318-TKB Replaces 2MN-311-CEZ", "M23-N18-TKB", "GUESS 2MN318TKB"),
       ("2MN-311-CEZ\n2MN-31C-EHZ", "2MN 31 CEZ", "GUESS 2MN31CEHZ"),
       ("2MN-318-TKB", "2MN-318-TKBB", "GUESS 2MN318TKB"),
     ] {
       expect explain_with(orders, "{heard} --brief") == printed(1, answer)
+    }
+
+    expect explain_with("2MN-31K-PK3 Account 52", "2MN-318-PKB --brief") == CommandResult {
+      ..printed(1, "GUESS 2MN31KPK3"),
+      stderr: "INVALID 2MN-318-PKB: fails the check, and may be newer than the list of orders\n",
     }
   })
 }
@@ -512,5 +516,12 @@ test "a repair that's older than the list's latest order brings no warning" with
       INVALID 2MM-318-TAN: fails the check
       Ask for the whole code again.
       """)
+  })
+}
+
+test "a newer repair that only ties with the first guess brings no warning" with scenarios {
+  with_tool(() => {
+    // The unlisted 2KW-311-GKC is just as likely.
+    expect explain_with("2AV-311-CAC", "2AV-311-GKC --brief") == printed(1, "GUESS 2AV311CAC")
   })
 }

@@ -120,6 +120,17 @@ proof fn accepted_code_is_listed(code: Code, store: Store) {
   }
 }
 
+// Says whether the list ruled out a guess that's likelier than any that's shown, and that it may
+// only lack because it was exported too early.
+pub fn may_be_newer_than_list(heard: Code, shown: [Guess], store: Store) -> Bool {
+  list = store.orders else return false
+  weight_to_beat = shown.first()?.likelihood else 0
+  likelier = guesses_for(heard, store.without_list())
+    .filter(guess => not list.notes.has(guess.code) and guess.likelihood > weight_to_beat)
+  newest = likelier.max_by(guess => guess.order.date.day_number()) else return false
+  not store.lists_order_after(newest.order.date)
+}
+
 fn ranked(guesses: [Guess]) -> List<Guess> {
   claim is_ranked(result) and is_permutation(result, guesses)
 

@@ -60,8 +60,9 @@ pub fn describe(heard: [u8], verdict: Verdict, store: Store) -> List<Text> {
           + ": passes the check, but "
           + describe_objection(objection, order, store)
       and result[1] == ask_again
-    :fails_check(guesses, asked) => result.size == guesses.size + 2
-      and result[0] == "INVALID " + with_dashes(heard) + ": " + describe_failure(heard.size)
+    :fails_check(guesses, asked, may_be_newer) => result.size == guesses.size + 2
+      and result[0]
+        == "INVALID " + with_dashes(heard) + ": " + describe_failure(heard.size, may_be_newer)
       and (every index, guess in guesses {
         is_guess_line(result[index + 1], index + 1, guess, store)
       })
@@ -88,8 +89,8 @@ pub fn describe(heard: [u8], verdict: Verdict, store: Store) -> List<Text> {
       reason = describe_objection(objection, order, store)
       [heading("INVALID ", heard, "passes the check, but {reason}"), ask_again]
     }
-    :fails_check(guesses, asked) => {
-      first: List<Text> = [heading("INVALID ", heard, describe_failure(heard.size))]
+    :fails_check(guesses, asked, may_be_newer) => {
+      first: List<Text> = [heading("INVALID ", heard, describe_failure(heard.size, may_be_newer))]
       question = next_question(guesses, asked)
       first + describe_guesses(heard, guesses, store) + [question]
     }
@@ -101,14 +102,14 @@ pub fn describe(heard: [u8], verdict: Verdict, store: Store) -> List<Text> {
 pub fn describe_briefly(verdict: Verdict) -> Text? {
   claim match verdict {
     :valid(order) => result is some(line) and line == codes.encode(order)[..]
-    :fails_check([best, ..], _) => result is some(line) and line == "GUESS " + best.code[..]
+    :fails_check([best, ..], _, _) => result is some(line) and line == "GUESS " + best.code[..]
     else => result is none
   }
 
   match verdict {
     :valid(order) => codes.ungrouped(codes.encode(order))
     :impossible(_, _) => none
-    :fails_check(guesses, _) => guesses.first().map(best => "GUESS {codes.ungrouped(best.code)}")
+    :fails_check(guesses, _, _) => guesses.first().map(best => "GUESS {codes.ungrouped(best.code)}")
   }
 }
 
@@ -156,10 +157,15 @@ fn heading(label: Str, heard: [u8], details: Str) -> Text {
   "{label}{grouped(heard)}: {details}"
 }
 
-fn describe_failure(size: Size) -> Text {
+fn describe_failure(size: Size, may_be_newer: Bool) -> Text {
   claim dashes.has_no_code_dash(result)
 
-  if size == code_size { "fails the check" } else { "has {size} characters, not {code_size}" }
+  if size != code_size { return "has {size} characters, not {code_size}" }
+  if may_be_newer {
+    return "fails the check, and may be newer than the list of orders"
+  }
+
+  "fails the check"
 }
 
 // This is the only place where the full report puts a repaired code into words.

@@ -30,6 +30,20 @@ pub spec fn accepts(store: Store, order: Order) -> Bool {
     and if store.orders is some(list) { list.notes.has(codes.encode(order)) }
 }
 
+pub fn Store.without_list(self) -> Store {
+  Store { since: @since, today: @today, warehouses: @warehouses }
+}
+
+// Says whether any listed, possible order has a later date.
+pub fn Store.lists_order_after(self, date: Date) -> Bool {
+  list = @orders else return false
+  list.notes.any(
+    (code, _) => codes.decode(code) is some(order)
+      and order.date.is_after(date)
+      and @objection_to(order) is none
+  )
+}
+
 pub fn Store.note_for(self, order: Order) -> Text? {
   note = try (try @orders).notes.get(codes.encode(order))
   if note.is_empty() { none } else { note }

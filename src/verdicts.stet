@@ -7,11 +7,15 @@ import ./stores { Objection, Store }
 pub type Verdict =
   | valid(Order)
   | impossible(Order, Objection)  // It passes the check, but can't be this store's.
-  | fails_check(guesses: List<Guess>, asked: Position?)  // It may have the wrong size.
+  // It may have the wrong size.
+  | fails_check(guesses: List<Guess>, asked: Position?, may_be_newer: Bool)
+
+// The order may be missing from the list because it was placed after the list was exported.
+pub fn Verdict.may_be_newer_than_list(self) -> Bool { self is :fails_check(_, _, true) }
 
 pub fn judge(heard: [u8], store: Store) -> Verdict {
   claim never panics  // A panic would get past all the other claims.
-  claim (result is not :fails_check(_, _))
+  claim (result is not :fails_check(_, _, _))
     == (codes.as_code(heard) is some(whole) and codes.passes_check(whole))
   claim (result is :valid(_))
     == (codes.as_code(heard) is some(whole)
@@ -24,17 +28,17 @@ pub fn judge(heard: [u8], store: Store) -> Verdict {
     codes.encode(order) == heard and store.objection_to(order) == objection
   }
 
-  claim if result is :fails_check(guesses, _) {
+  claim if result is :fails_check(guesses, _, _) {
     every guess in guesses {
       repairs.may_be_offered(guess, store) and slips.explains(guess.slip, heard, guess.code)
     }
   }
 
-  claim if result is :fails_check(guesses, _) { repairs.is_ranked(guesses) }
-  claim if result is :fails_check(guesses, _) { repairs.is_complete(guesses, heard, store) }
+  claim if result is :fails_check(guesses, _, _) { repairs.is_ranked(guesses) }
+  claim if result is :fails_check(guesses, _, _) { repairs.is_complete(guesses, heard, store) }
 
   // The wider guesses, and their kind of question, are only used if there's no likely guess.
-  claim if result is :fails_check(guesses, asked) {
+  claim if result is :fails_check(guesses, asked, _) {
     if codes.as_code(heard) is some(whole) and not repairs.guesses_for(whole, store).is_empty() {
       guesses == repairs.guesses_for(whole, store)
         and asked == repairs.position_to_ask(whole, guesses)
@@ -54,12 +58,15 @@ pub fn judge(heard: [u8], store: Store) -> Verdict {
 fn repair(heard: Code, store: Store) -> Verdict {
   likely = repairs.guesses_for(heard, store)
   if likely.is_empty() { return repair_from_list(heard, store) }
-  :fails_check(likely, repairs.position_to_ask(heard, likely))
+  may_be_newer = repairs.may_be_newer_than_list(heard, likely, store)
+  :fails_check(likely, repairs.position_to_ask(heard, likely), may_be_newer)
 }
 
 fn repair_from_list(heard: [u8], store: Store) -> Verdict {
   wider = repairs.wider_guesses_for(heard, store)
-  :fails_check(wider, repairs.first_deciding_position(heard, wider))
+  may_be_newer =
+    codes.as_code(heard) is some(whole) and repairs.may_be_newer_than_list(whole, wider, store)
+  :fails_check(wider, repairs.first_deciding_position(heard, wider), may_be_newer)
 }
 
 // One slip never costs a customer their order, or passes for someone else's.
@@ -67,7 +74,7 @@ pub proof fn real_code_is_guessed(order: Order, heard: Code, store: Store) {
   require stores.accepts(store, order)
   require slips.is_one_slip(heard, codes.encode(order))
 
-  claim judge(heard, store) is :fails_check(guesses, _)
+  claim judge(heard, store) is :fails_check(guesses, _, _)
     and any guess in guesses { guess.code == codes.encode(order) and guess.order == order }
 
   slips.one_slip_fails(heard, codes.encode(order))
@@ -79,7 +86,7 @@ pub proof fn miscounted_code_is_guessed(order: Order, heard: [u8], store: Store)
   require stores.is_possible(store, order)
   require slips.is_dropped_or_extra(heard, codes.encode(order))
 
-  claim judge(heard, store) is :fails_check(guesses, _)
+  claim judge(heard, store) is :fails_check(guesses, _, _)
     and any guess in guesses { guess.code == codes.encode(order) and guess.order == order }
 }
 
@@ -88,7 +95,7 @@ pub proof fn unlisted_code_is_never_named(unlisted: Code, heard: [u8], store: St
   require store.orders is some(list) and not list.notes.has(unlisted)
 
   claim if judge(heard, store) is :valid(_) { unlisted != heard }
-  claim if judge(heard, store) is :fails_check(guesses, _) {
+  claim if judge(heard, store) is :fails_check(guesses, _, _) {
     every guess in guesses { guess.code != unlisted }
   }
 }
