@@ -525,3 +525,15 @@ test "a newer repair that only ties with the first guess brings no warning" with
     expect explain_with("2AV-311-CAC", "2AV-311-GKC --brief") == printed(1, "GUESS 2AV311CAC")
   })
 }
+
+test "one guess that supposes two slips doesn't hide another" with scenarios {
+  with_tool(() => {
+    orders = "2M3-403-GMB Account 17\n2M3-50G-8MB Account 85\n"
+    expect explain_with(orders, "2M3-?0G-3MB") == printed(1, """
+      INVALID 2M3-?0G-3MB: fails the check
+      GUESS 1. 2M3-50G-8MB: date 2026-12-20, warehouse 5, sequence 504 (if character 4 is 5, and character 7 is 8, not 3) [Account 85]
+      GUESS 2. 2M3-403-GMB: date 2026-12-20, warehouse 4, sequence 109 (if character 4 is 4, and characters 6 and 7 were swapped) [Account 17]
+      Ask about character 4: is it the number five?
+      """)
+  })
+}
