@@ -33,6 +33,12 @@ pub spec fn is_widely_complete(guesses: [Guess], heard: [u8], store: Store) -> B
   }
 }
 
+pub spec fn has_order_one_slip_from(heard: [u8], store: Store) -> Bool {
+  any code: Code {
+    slips.is_one_slip(heard, code) and names_accepted_order(code, store)
+  }
+}
+
 spec fn names_accepted_order(code: Code, store: Store) -> Bool {
   codes.decode(code) is some(order) and stores.accepts(store, order)
 }

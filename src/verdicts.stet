@@ -37,6 +37,12 @@ pub fn judge(heard: [u8], store: Store) -> Verdict {
   claim if result is :fails_check(guesses, _, _) { repairs.is_ranked(guesses) }
   claim if result is :fails_check(guesses, _, _) { repairs.is_complete(guesses, heard, store) }
 
+  // With a list, nothing but an order that's one slip away can hide one that's further.
+  claim if result is :fails_check(guesses, _, _) and store.orders is not none {
+    repairs.has_order_one_slip_from(heard, store)
+      or repairs.is_widely_complete(guesses, heard, store)
+  }
+
   // The wider guesses, and their kind of question, are only used if there's no likely guess.
   claim if result is :fails_check(guesses, asked, _) {
     if codes.as_code(heard) is some(whole) and not repairs.guesses_for(whole, store).is_empty() {
