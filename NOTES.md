@@ -14,6 +14,7 @@
 8. A note is only shown beside its own order.
 9. The brief answer never names a different order from the one that the full report puts first, and its exit code is the same.
 10. If my order is possible but missing from the list, no listed, possible order has a later date, and I make one slip, the agent is warned, unless the first guess is at least as likely as my slip. The warning doesn't name my code.
+11. With a list, my order is among the guesses if it's listed, possible and two slips away, unless another such order is just one slip away.
 
 ## Other rules
 - The letter O, "oh" and "Oscar" are read as zero, which isn't a repair. I, L, Q and U fail the check, and get guesses.

@@ -44,7 +44,7 @@ Each line has a code, in either case and with or without its two dashes. After s
 
 A list also allows more repairs:
 
-- **Two slips,** if none of the usual guesses is listed. Each is any wrong character, a `?` or a swap of neighbors, and they share no position.
+- **Two slips,** unless a listed, possible order is just one slip away. Each is any wrong character, a `?` or a swap of neighbors, and they share no position.
 - **A dropped or an extra character,** if eight or ten were heard. These rank equally, so the newer order comes first.
 
 The question for these is about the first position where the best guess differs from what was heard and from every other guess. If there's none, it asks for the whole code again.
@@ -97,6 +97,7 @@ A comma keeps numbers apart: `twenty, three` is 203.
 - **Three groups of three are read as written,** whatever they spell. So `2MN 3MG ten` is 2MN-3MG-TEN, even if the customer meant 10.
 - **In any other layout a known word is speech,** even if a character was dropped or added. So 117-912-VEX without its V, typed as `117-912-EX`, is heard as the seven characters 117912X, and is refused even with a list. Type such a code with no gaps, as `117912EX`.
 - **Some speech isn't understood.** "Three hundred" isn't. An example is one word, so in "Y as in yo-yo" or "N as in New York" the second is taken for more of the code. A `?` that touches a word, as in "kay?", makes it written characters. Retype a code that's said in these ways.
+- **An order that's one slip away hides those that are two away.** If a listed, possible order is a single slip from what was heard, the guesses are just the listed ones among those that need no list. So an order that's two slips away is then offered only if both are confusable or missed characters.
 - **All machines are assumed to be in one time zone.** Otherwise a code that's just been issued may be "after today", and so invalid, for an agent further west. Set the same TZ on every machine.
 
 ## The code
@@ -123,7 +124,7 @@ An order is called *accepted* here if it's possible and, when there's a list, li
 - A code is judged valid exactly when it's the unchanged code of an accepted order. The report on any other begins with INVALID.
 - A repair is offered only if it passes the check and names an accepted order.
 - After one wrong character or one swap in an accepted order's code, that code is among the guesses. With a list, the same holds after one dropped or extra character, though letting eight or ten characters through is only tested.
-- With a list, if none of the usual guesses is left, every accepted order that's two slips away is offered. Otherwise just the usual ones are.
+- With a list, every accepted order that's two slips away is offered, unless one is just one slip away. Then just the usual guesses are.
 - Guesses are listed by their weight, and the newer order comes first in a tie.
 - The position chosen for the question is one where the best guess differs from what was heard, and from every other code that's guessed. For the usual guesses there always is one. For the list's further repairs, the first is chosen, if there's any.
 - The VALID line shows the code that was heard, and its order. Each guess has a line that begins with GUESS, its rank, its code and its order. Each of those lines ends with the note that was read for its own order, if any.

@@ -331,7 +331,8 @@ test "two slips are described in position order" with scenarios {
   })
 }
 
-test "orders that are two slips away are only offered if no likely guess is left" with scenarios {
+test "orders that are two slips away aren't searched for if one is a single slip away"
+    with scenarios {
   with_tool(() => {
     orders = "2MN-418-TYJ\n2MN-318-TKB\n"
     expect explain_with(orders, "2MN-418-TKB") == printed(1, """

@@ -67,6 +67,10 @@ pub fn guesses_for(heard: Code, store: Store) -> List<Guess> {
   claim every guess in result { may_be_offered(guess, store) }
   claim every guess in result { slips.explains(guess.slip, heard, guess.code) }
   claim every guess in result { changes_at_most_two(guess.slip) }
+  claim every guess in result {
+    guess.slip.is_single() == slips.is_one_slip(heard, guess.code)
+  }
+
   claim is_complete(result, heard, store)
   claim is_ranked(result)
 

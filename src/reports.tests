@@ -78,11 +78,13 @@ fn expected_heading(heard: [u8], list: [Listed], best_weight: Int) -> Text {
 
 fn expected_lines(heard: [u8], list: [Listed]) -> List<Text> {
   candidates = ranked_candidates(heard, list)
+  has_single_slip =
+    heard.size == 9 and candidates.any(candidate => candidate.account.slip_count == 1)
   likely = candidates.filter(
     candidate => codes.as_code(heard) is some(whole)
       and model.likelihood(whole, candidate.listed.code) is not none
   )
-  offered = if likely.is_empty() { candidates } else { likely }
+  offered = if has_single_slip { likely } else { candidates }
   var lines: List<Text> = [expected_heading(heard, list, offered.first()?.account.weight else 0)]
   best = offered.first()?.listed.code else return lines + ["Ask for the whole code again."]
 
@@ -93,10 +95,10 @@ fn expected_lines(heard: [u8], list: [Listed]) -> List<Text> {
   }
 
   weights = Map.of(offered, candidate => (candidate.listed.code, candidate.account.weight))
-  asked = if likely.is_empty() {
-    changed(heard, best).first_where(at => weights.count((code, _) => code[at] == best[at]) == 1)
-  } else {
+  asked = if has_single_slip {
     changed(heard, best).min_by(at => -model.doubt(at, heard, weights))
+  } else {
+    changed(heard, best).first_where(at => weights.count((code, _) => code[at] == best[at]) == 1)
   }
 
   lines + [asked.map(at => question_about(at, best[at])) else "Ask for the whole code again."]

@@ -48,6 +48,8 @@ pub type Slip =
   | dropped(Position)  // This counts in the code that was meant.
   | extra(Size)        // This counts in what was heard.
 
+pub fn Slip.is_single(self) -> Bool { self is :wrong(_) | :swapped(_, _) }
+
 pub spec fn is_wrong_at(heard: [u8], meant: Code, wrong: Position) -> Bool {
   heard.size == code_size and every at in 0..code_size { (heard[at] != meant[at]) == (at == wrong) }
 }
@@ -137,7 +139,7 @@ spec fn has_swap_at(heard: [u8], meant: Code, left: Position) -> Bool {
 // Changing any two places can make any code pass the check, so two wrong characters only count if
 // both are confusable.
 pub fn between(heard: Code, meant: Code) -> Slip? {
-  claim if is_one_slip(heard, meant) { result is not none }
+  claim is_one_slip(heard, meant) == (result is some(slip) and slip.is_single())
   claim if result is some(slip) { explains(slip, heard, meant) }
 
   match differences(heard, meant) {

@@ -43,9 +43,11 @@ pub fn judge(heard: [u8], store: Store) -> Verdict {
       or repairs.is_widely_complete(guesses, heard, store)
   }
 
-  // The wider guesses, and their kind of question, are only used if there's no likely guess.
+  // The wider guesses, and their kind of question, are used just when there's a list and no
+  // order on it is one slip away.
   claim if result is :fails_check(guesses, asked, _) {
-    if codes.as_code(heard) is some(whole) and not repairs.guesses_for(whole, store).is_empty() {
+    if codes.as_code(heard) is some(whole)
+        and (store.orders is none or repairs.has_order_one_slip_from(heard, store)) {
       guesses == repairs.guesses_for(whole, store)
         and asked == repairs.position_to_ask(whole, guesses)
     } else {
@@ -63,7 +65,10 @@ pub fn judge(heard: [u8], store: Store) -> Verdict {
 
 fn repair(heard: Code, store: Store) -> Verdict {
   likely = repairs.guesses_for(heard, store)
-  if likely.is_empty() { return repair_from_list(heard, store) }
+  if store.orders is not none and not likely.any(guess => guess.slip.is_single()) {
+    return repair_from_list(heard, store)
+  }
+
   may_be_newer = repairs.may_be_newer_than_list(heard, likely, store)
   :fails_check(likely, repairs.position_to_ask(heard, likely), may_be_newer)
 }
