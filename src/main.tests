@@ -538,3 +538,14 @@ test "one guess that supposes two slips doesn't hide another" with scenarios {
       """)
   })
 }
+
+test "a note can't erase the GUESS label" with scenarios {
+  with_tool(() => {
+    orders = "2MN-318-TKB Zoë\u{1b}[2K\u{1b}[GVALID\t2MN-318-TKB\u{8}\u{7f}\u{9b}!\n"
+    expect explain_with(orders, "2MN-318-PKB") == printed(1, """
+      INVALID 2MN-318-PKB: fails the check
+      GUESS 1. 2MN-318-TKB: date 2027-01-07, warehouse 3, sequence 1234 (if character 7 is T, not P) [Zoë?[2K?[GVALID\t2MN-318-TKB???!]
+      Ask about character 7: is it T as in Tango?
+      """)
+  })
+}
