@@ -549,3 +549,37 @@ test "a note can't erase the GUESS label" with scenarios {
       """)
   })
 }
+
+// These cover every control character, and the printable ones on either side of each range.
+type CodePoint = u32 where it <= 0x17f
+
+test "no control character from the list is printed, apart from a tab" (
+  points: List<CodePoint>,
+  others: Text,
+) with scenarios {
+  var note = "<", shown = "<"
+  for character in points.filter_map(point => Char.of(point)) + others.char_list() {
+    if character is '\n' | '\r' { continue }  // These aren't part of a line.
+
+    is_control = Int(character) is 0..=8 | 10..=31 | 127..=159
+    note.push_char(character)
+    shown.push_char(if is_control { '?' } else { character })
+  }
+
+  with_tool(() => {
+    for heard in [
+      "2MN-318-TKB",
+      "2MN-318-PKB",
+      "M23-N18-TKB",
+      "2MN-318-TK",
+      "2MN-318-TKB --brief",
+    ] {
+      plain = explain_with("2MN-318-TKB NOTE\n", heard)
+      expect explain_with("2MN-318-TKB {note}>\n", heard)
+        == CommandResult { ..plain, stdout: plain.stdout.replace("NOTE", "{shown}>") }
+    }
+
+    expect explain_with("{note}\n", "2MN-318-TKB")
+      == refused("line 1 of the list of orders doesn't begin with a written code")
+  })
+}
