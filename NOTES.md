@@ -11,7 +11,7 @@
 5. A repaired code is always labeled as a guess, even in a brief answer, or if the list of orders leaves no other. Only the very code that I gave is ever called valid, or is a brief answer with no label.
 6. After one wrong character or one swap, my real code is among the guesses. With a list, that holds if my order is listed and possible, and after one dropped or extra character too.
 7. With a list, no order is called valid or offered unless it's listed and possible.
-8. A note is only shown beside its own order.
+8. A note is only shown beside its own order, and no control character from the list reaches the terminal, apart from a tab.
 9. The brief answer never names a different order from the one that the full report puts first, and its exit code is the same.
 10. If my order is possible but missing from the list, no listed, possible order has a later date, and I make one slip, the agent is warned, unless the first guess is at least as likely as my slip. The warning doesn't name my code.
 11. With a list, my order is among the guesses if it's listed, possible and two slips away, unless another such order is just one slip away.

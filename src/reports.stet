@@ -34,7 +34,7 @@ spec fn note_text(order: Order, store: Store) -> [u8] {
   if store.orders is some(list)
       and list.notes.get(codes.encode(order)) is some(note)
       and note.size > 0 {
-    " [" + note.bytes + "]"
+    " [" + printable(note).bytes + "]"
   } else {
     ""
   }
@@ -187,7 +187,18 @@ fn describe_guesses(heard: [u8], guesses: [Guess], store: Store) -> List<Text> {
 fn describe_note(order: Order, store: Store) -> Text {
   claim result == note_text(order, store)
 
-  if store.note_for(order) is some(note) { " [{note}]" } else { "" }
+  if store.note_for(order) is some(note) { " [{printable(note)}]" } else { "" }
+}
+
+// A note may hold a customer's own text, and a terminal would act on a control character in it.
+fn printable(note: Str) -> Text {
+  var shown = ""
+  for character in note.chars {
+    is_control = character is '\u{0}'..='\u{1f}' | '\u{7f}'..='\u{9f}'
+    shown.push_char(if is_control and character != '\t' { '?' } else { character })
+  }
+
+  shown
 }
 
 // People count positions from 1.
