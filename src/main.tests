@@ -583,3 +583,23 @@ test "no control character from the list is printed, apart from a tab" (
       == refused("line 1 of the list of orders doesn't begin with a written code")
   })
 }
+
+test "a carriage return ends a line, so a note doesn't show other orders" with scenarios {
+  with_tool(() => {
+    orders = "2MN-318-TKB Account 41\r2MN-311-CEZ Account 63\r2MN-31C-EHZ Account 74\r"
+    expect explain_with(orders, "2MN-311-CEZ") == printed(0, """
+      VALID 2MN-311-CEZ: date 2027-01-07, warehouse 3, sequence 1004 [Account 63]
+      Say: two Mike November, three one one, Charlie Echo Zulu
+      """)
+    expect explain_with(orders, "2MN-318-TKB").stdout.lines()[0]
+      == "VALID 2MN-318-TKB: date 2027-01-07, warehouse 3, sequence 1234 [Account 41]"
+  })
+}
+
+test "mixed line ends each count once" with scenarios {
+  with_tool(() => {
+    orders = "2MN-318-TKB Account 41\r\n\r2MN-311-CEZ Account 63\n2MN-318-PKB Account 52\r"
+    expect explain_with(orders, "2MN-318-TKB")
+      == refused("line 4 of the list of orders has a code that fails the check")
+  })
+}
