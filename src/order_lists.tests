@@ -63,6 +63,34 @@ test "every order gets the note on its own first line" (orders: List<Order>) {
   }
 }
 
+table LineEnd | text: Str {
+  lf          | "\n"
+  cr          | "\r"
+  cr_lf       | "\r\n"
+}
+
+// A line with no order is blank.
+data Line { order: Order?, end: LineEnd }
+
+test "any mix of line ends gives each order its own note, and each line its number" (
+  lines: List<Line>,
+) {
+  var contents = "", notes = Map<Code, Text>()
+  for at, line in lines {
+    if line.order is some(order) {
+      contents.add("{codes.grouped(codes.encode(order))} Account {at}")
+      _ = notes.get_or_insert(codes.encode(order), "Account {at}")
+    } else if contents.ends_with("\r") and line.end is :lf {
+      contents.add(" ")  // Or the two line ends would be one.
+    }
+
+    contents.add(line.end.text)
+  }
+
+  expect parse(contents).notes == notes
+  expect parse("{contents}bad") fails BadLine { number: lines.size + 1, fault: :malformed }
+}
+
 test "no bytes cause a panic" (bytes: List<u8>) {
   for start in ["", "2MN318TK", "2MN-318-TKB "] {
     _ = parse(concat([start, bytes])) catch _ { continue }
