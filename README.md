@@ -40,7 +40,7 @@ The exit code is 0 for a code that's issued or valid, 1 for an invalid code (wit
     GUESS 2. 2MN-311-CEZ: date 2027-01-07, warehouse 3, sequence 1004 (if character 6, 1, was left out) [Account 63]
     Ask about character 8: is it H as in Hotel?
 
-Each line has a code, in either case and with or without its two dashes. After spaces or tabs it may have a note, which is shown beside that order. Each control character in a note (U+0000 to U+001F and U+007F to U+009F) is shown as one `?`, apart from a tab. Blank lines and space around a line are ignored, and a repeated code keeps its first line. The file is refused at the first line that has a bad code, or isn't UTF-8. A million lines take about half a second, and 140 MB.
+Each line has a code, in either case and with or without its two dashes. After spaces or tabs it may have a note, which is shown beside that order. Each control character in a note (U+0000 to U+001F and U+007F to U+009F) is shown as one `?`, apart from a tab. A line ends at a line feed, a carriage return or the pair `\r\n`, and a file may mix them. Blank lines and space around a line are ignored, and a repeated code keeps its first line. The file is refused at the first line that has a bad code, or isn't UTF-8. A million lines take about half a second, and 140 MB.
 
 A list also allows more repairs:
 

@@ -12,13 +12,16 @@ const byte_order_mark = "\u{feff}"
 
 pub fn parse(contents: [u8]) -> OrderList {
   var notes = Map<Code, Text>(), number = 0
-  for line in (contents.strip_prefix(byte_order_mark) else contents).split('\n') {
-    number += 1
-    entry = line.trim()
-    if entry.is_empty() { continue }
+  for stretch in (contents.strip_prefix(byte_order_mark) else contents).split('\n') {
+    // A carriage return ends a line too, but one before a line feed is part of that line end.
+    for line in (stretch.strip_suffix("\r") else stretch).split('\r') {
+      number += 1
+      entry = line.trim()
+      if entry.is_empty() { continue }
 
-    (code, note) = parse_entry(entry) catch fault { fail BadLine { number, fault } }
-    _ = notes.get_or_insert(code, note)
+      (code, note) = parse_entry(entry) catch fault { fail BadLine { number, fault } }
+      _ = notes.get_or_insert(code, note)
+    }
   }
 
   OrderList { notes }
