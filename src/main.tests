@@ -603,3 +603,26 @@ test "mixed line ends each count once" with scenarios {
       == refused("line 4 of the list of orders has a code that fails the check")
   })
 }
+
+test "an option that's given twice is refused by name" with scenarios {
+  with_tool(() => {
+    write_file("a.txt", "2MN-318-TKB Account 41\n")
+    write_file("b.txt", "2MN-311-CEZ Account 63\n")
+    for (arguments, option) in [
+      ("explain 2MN-318-TKB --orders a.txt --orders b.txt", "--orders"),
+      ("explain 2MN-318-TKB --warehouses 3 --warehouses 4", "--warehouses"),
+      ("--warehouses 3 explain 2MN-318-TKB --warehouses=3", "--warehouses"),
+      ("explain 2MN-318-TKB --brief --brief", "--brief"),
+      ("--brief explain 2MN-318-TKB --brief", "--brief"),
+      ("explain 2MN-318-TKB --today 2027-01-07", "--today"),  // `ordercode` gives it too.
+      ("issue 3 1234 --today 2027-01-08", "--today"),
+      ("issue 3 1234 --since 2026-01-01 --since 2026-01-02", "--since"),
+      ("issue 3 1234 --warehouses 4 --warehouses 3", "--warehouses"),
+      ("issue 3 1234 --date 2027-01-06 --date 2027-01-07", "--date"),
+    ] {
+      answer = ordercode(arguments)
+      expect answer.exit_code == 2 and answer.stdout == ""
+      expect answer.stderr.contains("{option} was given twice")
+    }
+  })
+}
