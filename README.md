@@ -25,6 +25,8 @@ Build it with `stet release -o out/ordercode`, and put out/ on your PATH.
 | `--since DATE` | the earliest date | 2020-01-01 |
 | `--today DATE` | the latest date | the local date |
 
+Both commands refuse any option that's given twice.
+
 The exit code is 0 for a code that's issued or valid, 1 for an invalid code (with or without guesses), and 2 for a request that's refused or can't be understood.
 
 ## Checking against real orders

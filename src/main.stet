@@ -53,10 +53,21 @@ claim never uses Stdout except [issue, explain, cli.read, cli.report]
 claim never uses Log except [explain, io.report, cli.read, cli.report]
 
 fn main() -> u8 {
-  options = cli.read<Options>("ordercode") catch e { return cli.report(e) }
+  options = cli.read<Options>("ordercode", reject_repeats: true) catch e { return cli.report(e) }
+  if is_repeated("--brief") {
+    return cli.report(cli.invalid("ordercode", "--brief was given twice"))
+  }
+
   run(options) catch refusal {
     io.report(exit_refused, "ordercode: {system.unquoted_line(refusal.message)}")
   }
+}
+
+// `reject_repeats` only covers the options that take a value.
+fn is_repeated(flag: Str) -> Bool {
+  arguments = Env.args()
+  options_end = arguments.find_where(argument => argument == "--") else arguments.size
+  arguments[..options_end].count(argument => argument == flag) > 1
 }
 
 fn run(options: Options) -> u8 {

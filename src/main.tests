@@ -614,6 +614,7 @@ test "an option that's given twice is refused by name" with scenarios {
       ("--warehouses 3 explain 2MN-318-TKB --warehouses=3", "--warehouses"),
       ("explain 2MN-318-TKB --brief --brief", "--brief"),
       ("--brief explain 2MN-318-TKB --brief", "--brief"),
+      ("issue 3 1234 --brief --brief", "--brief"),
       ("explain 2MN-318-TKB --today 2027-01-07", "--today"),  // `ordercode` gives it too.
       ("issue 3 1234 --today 2027-01-08", "--today"),
       ("issue 3 1234 --since 2026-01-01 --since 2026-01-02", "--since"),
@@ -624,5 +625,9 @@ test "an option that's given twice is refused by name" with scenarios {
       expect answer.exit_code == 2 and answer.stdout == ""
       expect answer.stderr.contains("{option} was given twice")
     }
+
+    // After --, it's a word and not an option.
+    expect ordercode("explain --brief -- 2MN-318-TKB --brief")
+      == refused(`"BRIEF" isn't a known word for a character`)
   })
 }
