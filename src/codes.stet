@@ -109,6 +109,42 @@ pub proof fn swap_fails(issued: Code, heard: Code, left: Position) {
   two_wrong_characters_fail(issued, heard, left, left + 1)
 }
 
+pub proof fn swap_and_wrong_character_fail(
+  issued: Code,
+  heard: Code,
+  left: Position,
+  wrong: Position,
+) {
+  require passes_check(issued)
+  require left + 1 < code_size and not (left <= wrong <= left + 1) and heard[wrong] != issued[wrong]
+  require heard[left] == issued[left + 1] and heard[left + 1] == issued[left]
+  require every at in 0..code_size {
+    left <= at <= left + 1 or at == wrong or heard[at] == issued[at]
+  }
+
+  claim not passes_check(heard)
+
+  if passes_check(heard) and digits_of(issued) is some(a) and digits_of(heard) is some(b) {
+    checksum.swap_and_change_are_caught(a, b, left, wrong)
+  }
+}
+
+pub proof fn two_swaps_fail(issued: Code, heard: Code, i: Position, j: Position) {
+  require passes_check(issued)
+  require i + 1 < j and j + 1 < code_size and heard[i] != issued[i]
+  require heard[i] == issued[i + 1] and heard[i + 1] == issued[i]
+  require heard[j] == issued[j + 1] and heard[j + 1] == issued[j]
+  require every at in 0..code_size {
+    i <= at <= i + 1 or j <= at <= j + 1 or heard[at] == issued[at]
+  }
+
+  claim not passes_check(heard)
+
+  if passes_check(heard) and digits_of(issued) is some(a) and digits_of(heard) is some(b) {
+    checksum.two_swaps_are_caught(a, b, i, j)
+  }
+}
+
 // Different codes that pass the check differ in at least three places.
 pub proof fn three_places_apart(one: Code, other: Code, i: Position, j: Position) {
   require passes_check(one) and passes_check(other)

@@ -164,6 +164,20 @@ pub spec fn is_two_slips(heard: [u8], meant: Code) -> Bool {
   }
 }
 
+pub proof fn two_slips_fail(heard: Code, issued: Code) {
+  require codes.passes_check(issued) and is_two_slips(heard, issued)
+
+  claim not codes.passes_check(heard)
+
+  match two_between(heard, issued) {
+    some(:two_wrong(i, j)) => codes.two_wrong_characters_fail(issued, heard, i, j)
+    some(:swapped_and_wrong(left, at)) =>
+      codes.swap_and_wrong_character_fail(issued, heard, left, at)
+    some(:two_swaps(i, j)) => codes.two_swaps_fail(issued, heard, i, j)
+    else => {}
+  }
+}
+
 // Returns a slip that's only worth a guess if the code is known to be a real order's.
 pub fn wider_between(heard: [u8], meant: Code) -> Slip? {
   claim if is_two_slips(heard, meant) or is_dropped_or_extra(heard, meant) { result is not none }

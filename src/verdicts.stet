@@ -101,6 +101,18 @@ pub proof fn miscounted_code_is_guessed(order: Order, heard: [u8], store: Store)
     and any guess in guesses { guess.code == codes.encode(order) and guess.order == order }
 }
 
+// Nor do two slips, unless another order on the list is just one slip away.
+pub proof fn twice_garbled_code_is_guessed(order: Order, heard: Code, store: Store) {
+  require store.orders is not none and stores.accepts(store, order)
+  require slips.is_two_slips(heard, codes.encode(order))
+  require not repairs.has_order_one_slip_from(heard, store)
+
+  claim judge(heard, store) is :fails_check(guesses, _, _)
+    and any guess in guesses { guess.code == codes.encode(order) and guess.order == order }
+
+  slips.two_slips_fail(heard, codes.encode(order))
+}
+
 // With a list, an agent is never sent to an order that nobody placed.
 pub proof fn unlisted_code_is_never_named(unlisted: Code, heard: [u8], store: Store) {
   require store.orders is some(list) and not list.notes.has(unlisted)

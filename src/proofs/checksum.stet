@@ -1,4 +1,4 @@
-// The algebra behind `two_changes_are_caught`.
+// The algebra behind the changes that are caught.
 part of checksum
 
 proof fn changes_cancel(weights: Weights, a: Digits, b: Digits, i: Int, j: Int) {
@@ -10,6 +10,36 @@ proof fn changes_cancel(weights: Weights, a: Digits, b: Digits, i: Int, j: Int) 
 
   prove weighted_sum(weights, a) - weighted_sum(weights, b)
     == weights[i] * (a[i] - b[i]) + weights[j] * (a[j] - b[j])
+}
+
+// A swap changes a sum as one wrong digit with this weight would.
+spec fn swap_weight(weights: Weights, left: Int) -> Int { weights[left] - weights[left + 1] }
+
+proof fn swap_and_change_cancel(weights: Weights, a: Digits, b: Digits, left: Int, other: Int) {
+  require 0 <= left < 8 and 0 <= other < 9 and not (left <= other <= left + 1)
+  require weighted_sum(weights, a) % base == 0 and weighted_sum(weights, b) % base == 0
+  require a[left] == b[left + 1] and a[left + 1] == b[left]
+  require every at in 0..9 { left <= at <= left + 1 or at == other or a[at] == b[at] }
+
+  claim (swap_weight(weights, left) * (a[left] - b[left]) + weights[other] * (a[other] - b[other]))
+      % base
+    == 0
+
+  prove weighted_sum(weights, a) - weighted_sum(weights, b)
+    == swap_weight(weights, left) * (a[left] - b[left]) + weights[other] * (a[other] - b[other])
+}
+
+proof fn swaps_cancel(weights: Weights, a: Digits, b: Digits, i: Int, j: Int) {
+  require 0 <= i and i + 1 < j < 8
+  require weighted_sum(weights, a) % base == 0 and weighted_sum(weights, b) % base == 0
+  require a[i] == b[i + 1] and a[i + 1] == b[i] and a[j] == b[j + 1] and a[j + 1] == b[j]
+  require every at in 0..9 { i <= at <= i + 1 or j <= at <= j + 1 or a[at] == b[at] }
+
+  claim (swap_weight(weights, i) * (a[i] - b[i]) + swap_weight(weights, j) * (a[j] - b[j])) % base
+    == 0
+
+  prove weighted_sum(weights, a) - weighted_sum(weights, b)
+    == swap_weight(weights, i) * (a[i] - b[i]) + swap_weight(weights, j) * (a[j] - b[j])
 }
 
 // Cramer's rule, for two equations modulo 31 in the unknowns x and y.
