@@ -71,6 +71,11 @@ pub fn guesses_for(heard: Code, store: Store) -> List<Guess> {
     guess.slip.is_single() == slips.is_one_slip(heard, guess.code)
   }
 
+  claim every guess in result {
+    slips.between(heard, guess.code) == guess.slip
+      and guess.likelihood == guess.slip.likelihood(heard, guess.code)
+  }
+
   claim is_complete(result, heard, store)
   claim is_ranked(result)
 
@@ -130,9 +135,20 @@ proof fn accepted_code_is_listed(code: Code, store: Store) {
   }
 }
 
-// Says whether the list ruled out a guess that's likelier than any that's shown, and that it may
-// only lack because it was exported too early.
+// This guess is likelier than any that's shown, and the list may only lack it because it was
+// exported too early.
+pub spec fn calls_for_warning(guess: Guess, shown: [Guess], store: Store) -> Bool {
+  store.orders is some(list)
+    and not list.notes.has(guess.code)
+    and not stores.has_order_after(store, guess.order.date)
+    and (shown.is_empty() or guess.likelihood > shown[0].likelihood)
+}
+
 pub fn may_be_newer_than_list(heard: Code, shown: [Guess], store: Store) -> Bool {
+  claim result == any guess in guesses_for(heard, store.without_list()) {
+    calls_for_warning(guess, shown, store)
+  }
+
   list = store.orders else return false
   weight_to_beat = shown.first()?.likelihood else 0
   likelier = guesses_for(heard, store.without_list())
@@ -233,6 +249,7 @@ fn doubt_about(at: Position, heard: Code, guesses: [Guess]) -> i128 {
 fn guess_of(code: Code, slip: Slip, heard: [u8], store: Store) -> Guess? {
   claim if result is some(guess) { may_be_offered(guess, store) }
   claim if result is some(guess) { guess.code == code and guess.slip == slip }
+  claim if result is some(guess) { guess.likelihood == slip.likelihood(heard, code) }
   claim if names_accepted_order(code, store) { result is not none }
 
   order = try codes.decode(code)

@@ -159,6 +159,9 @@ fn heading(label: Str, heard: [u8], details: Str) -> Text {
 
 fn describe_failure(size: Size, may_be_newer: Bool) -> Text {
   claim dashes.has_no_code_dash(result)
+  claim if size == code_size {
+    result.ends_with(", and may be newer than the list of orders") == may_be_newer
+  }
 
   if size != code_size { return "has {size} characters, not {code_size}" }
   if may_be_newer {
@@ -192,6 +195,10 @@ fn describe_note(order: Order, store: Store) -> Text {
 
 // A note may hold a customer's own text, and a terminal would act on a control character in it.
 fn printable(note: Str) -> Text {
+  claim every shown in result.char_list() {
+    shown == '\t' or ' ' <= shown <= '~' or Int(shown) >= 0xa0
+  }
+
   var shown = ""
   for character in note.chars {
     is_control = character is '\u{0}'..='\u{1f}' | '\u{7f}'..='\u{9f}'

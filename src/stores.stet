@@ -34,9 +34,27 @@ pub fn Store.without_list(self) -> Store {
   Store { since: @since, today: @today, warehouses: @warehouses }
 }
 
-// Says whether any listed, possible order has a later date.
+// Some listed, possible order has a later date.
+pub spec fn has_order_after(store: Store, date: Date) -> Bool {
+  store.orders is some(list) and any code, _ in list.notes {
+    codes.decode(code) is some(order)
+      and is_possible(store, order)
+      and order.date.day_number() > date.day_number()
+  }
+}
+
 pub fn Store.lists_order_after(self, date: Date) -> Bool {
+  claim result == has_order_after(self, date)
+
   list = @orders else return false
+  prove every code, _ in list.notes {
+    if codes.decode(code) is some(order) { codes.encode(order) == code }
+  } by {
+    if codes.decode(code) is some(order) {
+      codes.order_has_one_code(code, codes.encode(order), order)
+    }
+  }
+
   list.notes.any(
     (code, _) => codes.decode(code) is some(order)
       and order.date.is_after(date)

@@ -1,7 +1,7 @@
 // Decides what to make of a code that was heard.
 import ./codes { Code, Order, Position }
 import ./repairs { Guess }
-import ./slips
+import ./slips { Slip }
 import ./stores { Objection, Store }
 
 pub type Verdict =
@@ -54,6 +54,14 @@ pub fn judge(heard: [u8], store: Store) -> Verdict {
       guesses == repairs.wider_guesses_for(heard, store)
         and asked == repairs.first_deciding_position(heard, guesses)
     }
+  }
+
+  claim if result is :fails_check(guesses, _, may_be_newer) {
+    may_be_newer
+      == (codes.as_code(heard) is some(whole)
+        and any guess in repairs.guesses_for(whole, store.without_list()) {
+          repairs.calls_for_warning(guess, guesses, store)
+        })
   }
 
   code = codes.as_code(heard) else return repair_from_list(heard, store)
@@ -111,6 +119,47 @@ pub proof fn twice_garbled_code_is_guessed(order: Order, heard: Code, store: Sto
     and any guess in guesses { guess.code == codes.encode(order) and guess.order == order }
 
   slips.two_slips_fail(heard, codes.encode(order))
+}
+
+// After one slip in a new order's code, the agent is never left with just less likely guesses, or
+// with none, and no warning.
+pub proof fn new_order_brings_warning(
+  order: Order,
+  heard: Code,
+  slip: Slip,
+  store: Store,
+  verdict: Verdict,
+) {
+  spec real = codes.encode(order)
+
+  require store.orders is some(list) and not list.notes.has(real)
+  require stores.is_possible(store, order) and not stores.has_order_after(store, order.date)
+  require slips.is_one_slip(heard, real) and slips.between(heard, real) == slip
+  require verdict == judge(heard, store)
+  require repairs.guesses_for(heard, store.without_list()) returns _  // `judge` makes this call.
+
+  claim verdict is :fails_check(guesses, _, may_be_newer)
+    and (may_be_newer
+      or (guesses.first() is some(best) and best.likelihood >= slip.likelihood(heard, real)))
+
+  slips.one_slip_fails(heard, real)
+  usual = repairs.guesses_for(heard, store.without_list())
+  prove stores.accepts(store.without_list(), order)
+  prove any guess in usual { guess.code == real }
+  prove any guess in usual {
+    guess.code == real and guess.order == order and guess.likelihood == slip.likelihood(heard, real)
+  }
+
+  prove codes.as_code(heard) == heard
+  prove verdict is :fails_check(_, _, _)
+  if verdict is :fails_check(guesses, _, false) and codes.as_code(heard) is some(whole) {
+    prove identical(whole, heard)
+    prove every guess in repairs.guesses_for(whole, store.without_list()) {
+      not repairs.calls_for_warning(guess, guesses, store)
+    }
+
+    prove every guess in usual { not repairs.calls_for_warning(guess, guesses, store) }
+  }
 }
 
 // With a list, an agent is never sent to an order that nobody placed.
