@@ -185,7 +185,7 @@ pub proof fn question_singles_out_best(heard: Code, store: Store, rival: Guess) 
     and rival.code[asked] != guesses[0].code[asked]
 
   best = guesses[0]
-  slips.slip_changes_code(best.slip, heard, best.code)
+  slips.slip_changes_code(best.slip, heard, best.code)  // So there's a position to ask about.
   prove every at in 0..code_size {
     if best.code[at] != heard[at] { rival.code[at] != best.code[at] }
   } by {

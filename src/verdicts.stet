@@ -146,19 +146,11 @@ pub proof fn new_order_brings_warning(
   usual = repairs.guesses_for(heard, store.without_list())
   prove stores.accepts(store.without_list(), order)
   prove any guess in usual { guess.code == real }
-  prove any guess in usual {
-    guess.code == real and guess.order == order and guess.likelihood == slip.likelihood(heard, real)
-  }
 
-  prove codes.as_code(heard) == heard
-  prove verdict is :fails_check(_, _, _)
   if verdict is :fails_check(guesses, _, false) and codes.as_code(heard) is some(whole) {
-    prove identical(whole, heard)
     prove every guess in repairs.guesses_for(whole, store.without_list()) {
       not repairs.calls_for_warning(guess, guesses, store)
     }
-
-    prove every guess in usual { not repairs.calls_for_warning(guess, guesses, store) }
   }
 }
 
