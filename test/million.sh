@@ -42,5 +42,14 @@ explain '2MN-318-TKB --brief' 0 '^2MN318TKB$'
 explain '2MN-318-TKBB --brief' 1 '^GUESS 2MN318TKB$'
 explain '2MN-618-TJ1 --brief' 1 "isn't in the list of orders$"
 
+# No listed order is later than this unlisted one, so the whole list is searched for one.
+explain 2MN-618-TJ7 1 'and may be newer than the list of orders$'
+explain '2MN-618-TJ7 --brief' 1 'and may be newer than the list of orders$'
+
 echo 2MN-318-PKB >> orders.txt
+explain 2MN-318-TKB 2 'line 1000001 '
+
+# The same list, with only carriage returns.
+tr -d '\n' < orders.txt > returns.txt
+mv returns.txt orders.txt
 explain 2MN-318-TKB 2 'line 1000001 '
