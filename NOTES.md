@@ -1,8 +1,5 @@
 # Notes
 
-## Open questions
-- **Is `GUESS 2MN318TKB` the right brief answer for a repaired code?** The ticket for `--brief` asks for one short line with the best match's code, and doesn't mention guesses. SPEC.md says that a repaired code is always labeled (rule 5), and neither the exit code nor standard error reaches the clipboard. So the label is on the line, and the agent has to delete it after pasting. A bare code would need the owner to change that rule.
-
 ## Rules that must always hold
 1. A code that I was issued reads back as my order, and no other order has it.
 2. If I get any one character wrong, the code fails the check.
@@ -27,8 +24,10 @@
 - A code that passes the check but names an impossible or unlisted order is invalid, and gets no guesses, since any other code is at least three characters away.
 - Of two equally likely guesses, the newer order comes first: the later date, or on one date, the higher sequence number. If those tie too, one slip comes before two, and then the earlier change comes first.
 - Positions count from 1, and leave out the dashes.
+- An option that's given twice is refused even if both values are the same. `--help` isn't, and prints the help.
 - Warehouse 0 exists only if `--warehouses` lists it, so that 000-000-000 isn't valid by default.
 - A code in the list has both dashes or neither, and an O there isn't read as zero.
 - The list is UTF-8, and may begin with a byte-order mark. A line that isn't UTF-8 is refused by its number.
+- A form feed at either end of a line is space around it, so it's ignored and isn't shown as `?`.
 - Among eight or ten characters, a `?` can be the extra one, but isn't filled in, since that would be a second slip.
 - For the question, eight or ten characters are compared with a guess from the left, with no shift at the slip. So only the ninth position can have nothing heard.

@@ -98,8 +98,12 @@ A comma keeps numbers apart: `twenty, three` is 203.
 ## Limits
 - **Three groups of three are read as written,** whatever they spell. So `2MN 3MG ten` is 2MN-3MG-TEN, even if the customer meant 10.
 - **In any other layout a known word is speech,** even if a character was dropped or added. So 117-912-VEX without its V, typed as `117-912-EX`, is heard as the seven characters 117912X, and is refused even with a list. Type such a code with no gaps, as `117912EX`.
-- **Some speech isn't understood.** "Three hundred" isn't. An example is one word, so in "Y as in yo-yo" or "N as in New York" the second is taken for more of the code. A `?` that touches a word, as in "kay?", makes it written characters. Retype a code that's said in these ways.
+- **Some speech isn't understood.** "Three hundred" isn't. An example is one word, so in "Y as in yo-yo" or "N as in New York" the second is taken for more of the code. A `?` that touches a character's name, as in "kay?", makes it written characters. Retype a code that's said in these ways.
+- **A `?` that touches an example,** as in `Tom?`, is part of that word and doesn't stand for a missed character. Put a space before it.
+- **A misheard character after "triple" is three slips,** so the real order isn't offered. Ask for each character separately.
 - **An order that's one slip away hides those that are two away.** If a listed, possible order is a single slip from what was heard, the guesses are just the listed ones among those that need no list. So an order that's two slips away is then offered only if both are confusable or missed characters.
+- **A brief guess doesn't show a tie.** Another order may be just as likely.
+- **A list that's cut short is usually taken as whole,** so export it under another name and then rename it.
 - **All machines are assumed to be in one time zone.** Otherwise a code that's just been issued may be "after today", and so invalid, for an agent further west. Set the same TZ on every machine.
 
 ## The code
@@ -122,17 +126,18 @@ An order is called *accepted* here if it's possible and, when there's a list, li
 
 - An order's code decodes to that order, so no two orders share one.
 - `issue` prints the code of any possible order whose date a code can hold, and refuses every other.
-- Any one or two wrong characters, or a swap of unequal neighbors, fail the check.
+- Any one or two slips fail the check. Each is a wrong character or a swap of unequal neighbors, and they share no position.
 - A code is judged valid exactly when it's the unchanged code of an accepted order. The report on any other begins with INVALID.
 - A repair is offered only if it passes the check and names an accepted order.
 - After one wrong character or one swap in an accepted order's code, that code is among the guesses. With a list, the same holds after one dropped or extra character, though letting eight or ten characters through is only tested.
 - With a list, every accepted order that's two slips away is offered, unless one is just one slip away. Then just the usual guesses are.
+- The first line has the warning that an order may be newer than the list exactly when a usual guess, as found without the list, meets the three conditions above. So one slip in the code of a possible, unlisted order brings the warning, unless a listed, possible order is later, or the first guess weighs at least as much as that slip.
 - Guesses are listed by their weight, and the newer order comes first in a tie.
 - The position chosen for the question is one where the best guess differs from what was heard, and from every other code that's guessed. For the usual guesses there always is one. For the list's further repairs, the first is chosen, if there's any.
-- The VALID line shows the code that was heard, and its order. Each guess has a line that begins with GUESS, its rank, its code and its order. Each of those lines ends with the note that was read for its own order, if any.
+- The VALID line shows the code that was heard, and its order. Each guess has a line that begins with GUESS, its rank, its code and its order. Each of those lines ends with the note that was read for its own order, if any, in a form that has no control character apart from a tab.
 - In the full report, a repaired code appears only on a GUESS line, unless a note mentions it. The question gives away just one of its characters.
 - Without `--brief`, `explain` prints that whole report, and nothing else, to standard output.
-- With `--brief`, it prints just the code of the VALID line, or GUESS and the code of the first guess. That's always an accepted order's code, and only the very code that was heard goes unlabeled. If the report has neither line, its first line goes to standard error, and nothing to standard output.
+- With `--brief`, it prints just the code of the VALID line, or GUESS and the code of the first guess. That's always an accepted order's code, and only the very code that was heard goes unlabeled. If the report has neither line, nothing goes to standard output. Its first line goes to standard error, once, just when it has neither line or has the warning.
 - With or without `--brief`, `explain` chooses exit code 0 for a code that's judged valid, and 1 for one that's judged invalid.
 - Judging a code never panics, if Stet's library works as it says. The claims on the report, the brief answer and `issue` cover the calls that don't panic.
 
@@ -140,11 +145,12 @@ These are only tested:
 
 - Reading written and spoken forms, which lengths are refused, and the words for saying a code back. Every word is checked against a separate list, in speech of every length up to a code's, and after every other word and a pause.
 - The table of confusable characters, each guess's weight, and finding the repairs of two confusable or missed characters. These are compared with a brute-force model that shares no code or table with the program (src/model.tests). A change to the table has to be made in both.
-- The weights of two slips, and which account is given when several fit. Whole reports are compared with the same model, on lists that are crowded with similar codes. That also tests that no other note appears in the middle of a GUESS line.
-- Reading the list, and pairing each code with its note. test/million.sh runs a million lines through the built program.
+- The weights of two slips, and which account is given when several fit. Whole reports are compared with the same model, on lists that are crowded with similar codes, and on ones that lack the caller's order. That also tests that no other note appears in the middle of a GUESS line.
+- That each control character in a note becomes one `?`, that the rest is unchanged, and that none from the list is printed anywhere else.
+- Reading the list, with any mix of line ends, and pairing each code with its note. test/million.sh runs a million lines through the built program.
 - That no guess is listed twice, and that for the usual guesses, the question picks the most doubted of the best one's positions.
 - That the layout and the checksum's weights are those in the table above.
-- Reading the options and the local date, the defaults, and passing them to the commands.
+- Reading the options and the local date, refusing a repeated option, the defaults, and passing them to the commands.
 - The words for what a guess supposes and for the question, including the positions and characters that they name.
 - The reason that's given for an invalid code or a refusal.
 - That the program exits with the code that was chosen, or with 2 after a refusal.
