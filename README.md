@@ -133,7 +133,7 @@ An order is called *accepted* here if it's possible and, when there's a list, li
 - With a list, every accepted order that's two slips away is offered, unless one is just one slip away. Then just the usual guesses are.
 - The first line has the warning that an order may be newer than the list exactly when a usual guess, as found without the list, meets the three conditions above. So one slip in the code of a possible, unlisted order brings the warning, unless a listed, possible order is later, or the first guess weighs at least as much as that slip.
 - Guesses are listed by their weight, and the newer order comes first in a tie.
-- The position chosen for the question is one where the best guess differs from what was heard, and from every other code that's guessed. For the usual guesses there always is one. For the list's further repairs, the first is chosen, if there's any.
+- The position chosen for the question is one where the best guess differs from what was heard, and from every other code that's guessed. There always is one without a list, or if an accepted order is one slip away. Otherwise the first is chosen, if there's any.
 - The VALID line shows the code that was heard, and its order. Each guess has a line that begins with GUESS, its rank, its code and its order. Each of those lines ends with the note that was read for its own order, if any, in a form that has no control character apart from a tab.
 - In the full report, a repaired code appears only on a GUESS line, unless a note mentions it. The question gives away just one of its characters.
 - Without `--brief`, `explain` prints that whole report, and nothing else, to standard output.
@@ -148,7 +148,7 @@ These are only tested:
 - The weights of two slips, and which account is given when several fit. Whole reports are compared with the same model, on lists that are crowded with similar codes, and on ones that lack the caller's order. That also tests that no other note appears in the middle of a GUESS line.
 - That each control character in a note becomes one `?`, that the rest is unchanged, and that none from the list is printed anywhere else.
 - Reading the list, with any mix of line ends, and pairing each code with its note. test/million.sh runs a million lines through the built program.
-- That no guess is listed twice, and that for the usual guesses, the question picks the most doubted of the best one's positions.
+- That no guess is listed twice, and that without a list, or if an accepted order is one slip away, the question picks the most doubted of the best one's positions.
 - That the layout and the checksum's weights are those in the table above.
 - Reading the options and the local date, refusing a repeated option, the defaults, and passing them to the commands.
 - The words for what a guess supposes and for the question, including the positions and characters that they name.

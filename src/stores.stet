@@ -31,6 +31,9 @@ pub spec fn accepts(store: Store, order: Order) -> Bool {
 }
 
 pub fn Store.without_list(self) -> Store {
+  claim result.orders is none
+  claim every order: Order { is_possible(result, order) == is_possible(self, order) }
+
   Store { since: @since, today: @today, warehouses: @warehouses }
 }
 
