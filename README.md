@@ -42,7 +42,7 @@ The exit code is 0 for a code that's issued or valid, 1 for an invalid code (wit
     GUESS 2. 2MN-311-CEZ: date 2027-01-07, warehouse 3, sequence 1004 (if character 6, 1, was left out) [Account 63]
     Ask about character 8: is it H as in Hotel?
 
-Each line has a code, in either case and with or without its two dashes. After spaces or tabs it may have a note, which is shown beside that order. Each control character in a note (U+0000 to U+001F and U+007F to U+009F) is shown as one `?`, apart from a tab. A line ends at a line feed, a carriage return or the pair `\r\n`, and a file may mix them. Blank lines and space around a line are ignored, and a repeated code keeps its first line. The file is refused at the first line that has a bad code, or isn't UTF-8. A million lines take about half a second, and 140 MB.
+Each line has a code, in either case and with or without its two dashes. After spaces or tabs it may have a note, which is shown beside that order. Each control character in a note (U+0000 to U+001F and U+007F to U+009F) is shown as one `?`, apart from a tab. A line ends at a line feed, a carriage return or the pair `\r\n`, and a file may mix them. Blank lines and space around a line are ignored, and a repeated code keeps its first line. The file is refused, with a line number, at the first line that has a bad code or isn't UTF-8. A million lines take about half a second, and 140 MB.
 
 A list also allows more repairs:
 
@@ -88,12 +88,12 @@ An impossible or unlisted order is no match. When nothing matches, standard outp
 
 - Written characters: `2MN-318`, `2mn 318`
 - Numbers: `seven`, `oh`, `eighteen`, `twenty three`
-- Letter names and the NATO alphabet: `bee`, `zed`, `double u`, `Bravo`
+- Letter names and the NATO alphabet: `bee`, `zed`, `Bravo`, and `double u` for W
 - Repeats: `double seven`, `triple B`
 - Examples: `B as in boy`, `B for boy`, `B like boy`
 - `?` for each of up to two characters that you didn't catch. Quote it for the shell.
 
-A comma keeps numbers apart: `twenty, three` is 203.
+A comma keeps numbers apart: `twenty, three` is 203. What's heard has to come to nine characters, or eight to ten with a list, and is refused otherwise.
 
 ## Limits
 - **Three groups of three are read as written,** whatever they spell. So `2MN 3MG ten` is 2MN-3MG-TEN, even if the customer meant 10.
