@@ -1,64 +1,26 @@
-// These tests run the real main on a simulated machine.
+// Helpers for the tests in end_to_end/, which run the real main on a simulated machine.
 import server/scenarios { CommandResult, run_command, write_file }
 
-fn with_tool(scene: fn()) { scenarios.run(main, autostart: false, scene) }
+pub fn with_tool(scene: fn()) { scenarios.run(main, autostart: false, scene) }
 
-fn ordercode(arguments: Str) -> CommandResult { run_command("--today 2027-01-07 {arguments}") }
+pub fn ordercode(arguments: Str) -> CommandResult { run_command("--today 2027-01-07 {arguments}") }
 
-fn refused(message: Str) -> CommandResult {
-  CommandResult { exit_code: 2, stderr: "ordercode: {message}\n" }
+pub fn explain_with(orders: Str, arguments: Str) -> CommandResult {
+  write_file("orders.txt", orders)
+  ordercode("explain {arguments} --orders orders.txt")
 }
 
-test "issue prints just the code" with scenarios {
-  with_tool(() => {
-    issued = CommandResult { stdout: "2MN-318-TKB\n" }
-    expect ordercode("issue 3 1234") == issued
-    expect run_command("issue 3 1234 --date 2027-01-07 --today 2030-01-01") == issued
-  })
-}
-
-test "issue refuses an impossible order" with scenarios {
-  with_tool(() => {
-    expect ordercode("--warehouses 1-4 issue 5 1") == refused("there is no warehouse 5")
-    expect ordercode("issue 3 1 --date 2027-01-08")
-      == refused("2027-01-08 is after today, 2027-01-07")
-    expect ordercode("--since 2026-01-01 issue 3 1 --date 2025-12-31")
-      == refused("2025-12-31 is before the earliest possible date, 2026-01-01")
-    expect ordercode("--since 2010-01-01 issue 3 1 --date 2019-12-31")
-      == refused("a code's date must be from 2020-01-01 to 2101-07-25")
-    expect ordercode("issue 31 1").stderr.contains("must be from 0 to 30")
-    expect ordercode("issue 3 29791").stderr.contains("must be from 0 to 29790")
-  })
-}
-
-test "a store that makes no sense is refused" with scenarios {
-  with_tool(() => {
-    expect ordercode("--warehouses 4-1 issue 3 1")
-      == refused("--warehouses must list numbers from 0 to 30, as in 1-4,7")
-    expect ordercode("--since 2027-01-08 issue 3 1")
-      == refused("--since is after today, 2027-01-07")
-  })
-}
-
-test "a store can issue codes on its first day" with scenarios {
-  with_tool(() => {
-    expect ordercode("--since 2027-01-07 issue 3 1234") == CommandResult { stdout: "2MN-318-TKB\n" }
-  })
-}
-
-test "today is the local date" with scenarios {
-  with_tool(() => {
-    // These zones are 24 hours apart, so one of them is always on another date than UTC.
-    for (rule, offset) in [("EAST-12", 12h), ("WEST+12", -12h)] {
-      today = time.date(Clock.now() + offset)
-      code = codes.encode(Order { date: today, warehouse: 3, sequence: 1 })
-      expect run_command("TZ={rule} issue 3 1").stdout == "{codes.grouped(code)}\n"
-    }
-  })
-}
-
-fn printed(exit_code: Int, lines: Str) -> CommandResult {
+pub fn printed(exit_code: Int, lines: Str) -> CommandResult {
   CommandResult { exit_code, stdout: "{lines}\n" }
+}
+
+// What `--brief` gives when nothing matches.
+pub fn unmatched(reason: Str) -> CommandResult {
+  CommandResult { exit_code: 1, stderr: "{reason}\n" }
+}
+
+pub fn refused(message: Str) -> CommandResult {
+  CommandResult { exit_code: 2, stderr: "ordercode: {message}\n" }
 }
 
 test "explain decodes a valid code" with scenarios {
@@ -148,17 +110,6 @@ test "a guess says what it supposes" with scenarios {
   })
 }
 
-test "the options rule guesses out" with scenarios {
-  with_tool(() => {
-    for options in ["--today 2027-01-06", "--today 2027-01-07 --warehouses 1,2"] {
-      expect run_command("explain 2MN-318-TKD {options}") == printed(1, """
-        INVALID 2MN-318-TKD: fails the check
-        Ask for the whole code again.
-        """)
-    }
-  })
-}
-
 test "guesses are ranked, and the question is about the best one" with scenarios {
   with_tool(() => {
     expect ordercode("explain 2MN-318-PKB") == printed(1, """
@@ -181,39 +132,6 @@ test "of two equally likely guesses, the newer order comes first" with scenarios
       Ask about character 2: is it K as in Kilo?
       """)
   })
-}
-
-test "without options, orders go back to 2020, and come from warehouses 1 to 30" with scenarios {
-  with_tool(() => {
-    for warehouse in [1, 30] {
-      issued = ordercode("issue {warehouse} 0 --date 2020-01-01").stdout.trim()
-      expect ordercode("explain {issued}").stdout.lines()[0]
-        == "VALID {issued}: date 2020-01-01, warehouse {warehouse}, sequence 0"
-    }
-
-    expect ordercode("explain 000-000-000") == printed(1, """
-      INVALID 000-000-000: passes the check, but there is no warehouse 0
-      Ask for the whole code again.
-      """)
-    expect ordercode("--warehouses 0 explain OOO-000-000") == printed(0, """
-      VALID 000-000-000: date 2020-01-01, warehouse 0, sequence 0
-      Say: zero zero zero, zero zero zero, zero zero zero
-      """)
-  })
-}
-
-test "an unknown time zone is refused, unless today is given" with scenarios {
-  with_tool(() => {
-    unknown = run_command("TZ=Nowhere/Land issue 3 1234")
-    expect unknown.exit_code == 2 and unknown.stdout == ""
-    expect unknown.stderr.contains("Nowhere/Land")
-    expect run_command("TZ=Nowhere/Land issue 3 1234 --today 2027-01-07").stdout == "2MN-318-TKB\n"
-  })
-}
-
-fn explain_with(orders: Str, arguments: Str) -> CommandResult {
-  write_file("orders.txt", orders)
-  ordercode("explain {arguments} --orders orders.txt")
 }
 
 test "a listed order is valid, and is shown with its note" with scenarios {
@@ -284,13 +202,6 @@ test "a list with a bad line, or one that can't be read, is refused" with scenar
       == refused("line 1 of the list of orders isn't UTF-8 text")
     expect ordercode("explain 2MN-318-TKB --orders lost.txt")
       == refused(`can't read the list of orders: "lost.txt": no such file or folder`)
-  })
-}
-
-test "issue refuses a list of orders" with scenarios {
-  with_tool(() => {
-    write_file("orders.txt", "2MN-318-TKB\n")
-    expect ordercode("issue 3 1234 --orders orders.txt") == refused("--orders is only for explain")
   })
 }
 
@@ -447,8 +358,6 @@ test "the brief answer for a repair is the first guess, and is labeled" with sce
   })
 }
 
-fn unmatched(reason: Str) -> CommandResult { CommandResult { exit_code: 1, stderr: "{reason}\n" } }
-
 test "with no match, --brief only prints the report's first line, to standard error"
     with scenarios {
   with_tool(() => {
@@ -601,33 +510,5 @@ test "mixed line ends each count once" with scenarios {
     orders = "2MN-318-TKB Account 41\r\n\r2MN-311-CEZ Account 63\n2MN-318-PKB Account 52\r"
     expect explain_with(orders, "2MN-318-TKB")
       == refused("line 4 of the list of orders has a code that fails the check")
-  })
-}
-
-test "an option that's given twice is refused by name" with scenarios {
-  with_tool(() => {
-    write_file("a.txt", "2MN-318-TKB Account 41\n")
-    write_file("b.txt", "2MN-311-CEZ Account 63\n")
-    for (arguments, option) in [
-      ("explain 2MN-318-TKB --orders a.txt --orders b.txt", "--orders"),
-      ("explain 2MN-318-TKB --warehouses 3 --warehouses 4", "--warehouses"),
-      ("--warehouses 3 explain 2MN-318-TKB --warehouses=3", "--warehouses"),
-      ("explain 2MN-318-TKB --brief --brief", "--brief"),
-      ("--brief explain 2MN-318-TKB --brief", "--brief"),
-      ("issue 3 1234 --brief --brief", "--brief"),
-      ("explain 2MN-318-TKB --today 2027-01-07", "--today"),  // `ordercode` gives it too.
-      ("issue 3 1234 --today 2027-01-08", "--today"),
-      ("issue 3 1234 --since 2026-01-01 --since 2026-01-02", "--since"),
-      ("issue 3 1234 --warehouses 4 --warehouses 3", "--warehouses"),
-      ("issue 3 1234 --date 2027-01-06 --date 2027-01-07", "--date"),
-    ] {
-      answer = ordercode(arguments)
-      expect answer.exit_code == 2 and answer.stdout == ""
-      expect answer.stderr.contains("{option} was given twice")
-    }
-
-    // After --, it's a word and not an option.
-    expect ordercode("explain --brief -- 2MN-318-TKB --brief")
-      == refused(`"BRIEF" isn't a known word for a character`)
   })
 }
