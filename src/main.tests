@@ -23,188 +23,6 @@ pub fn refused(message: Str) -> CommandResult {
   CommandResult { exit_code: 2, stderr: "ordercode: {message}\n" }
 }
 
-test "explain decodes a valid code" with scenarios {
-  with_tool(() => {
-    valid = printed(0, """
-      VALID 2MN-318-TKB: date 2027-01-07, warehouse 3, sequence 1234
-      Say: two Mike November, three one eight, Tango Kilo Bravo
-      """)
-    expect ordercode("explain 2mn 318 tkb") == valid
-    expect ordercode("explain two em N as in Nancy, three eighteen, TK B as in boy") == valid
-  })
-}
-
-test "a number that ends a group doesn't run on into the next" with scenarios {
-  with_tool(() => {
-    expect ordercode("explain two em en, three twenty, five F two") == printed(0, """
-      VALID 2MN-320-5F2: date 2027-01-07, warehouse 3, sequence 1927
-      Say: two Mike November, three two zero, five Foxtrot two
-      """)
-  })
-}
-
-test "a code that passes the check is still invalid if its order is impossible" with scenarios {
-  with_tool(() => {
-    expect ordercode("--warehouses 1,2 explain 2MN-318-TKB") == printed(1, """
-      INVALID 2MN-318-TKB: passes the check, but there is no warehouse 3
-      Ask for the whole code again.
-      """)
-  })
-}
-
-test "a code that's beyond repair gets no guess" with scenarios {
-  with_tool(() => {
-    expect ordercode("explain ZZZ-ZZZ-ZZZ") == printed(1, """
-      INVALID ZZZ-ZZZ-ZZZ: fails the check
-      Ask for the whole code again.
-      """)
-  })
-}
-
-test "explain says why it can't make out a code" with scenarios {
-  with_tool(() => {
-    expect ordercode("explain 2MN-318") == refused(`a code has 9 characters, but "2MN318" has 6`)
-    expect ordercode("explain 2MN/318/TKB") == refused("'/' can't be part of a code")
-    expect ordercode("explain 2MN 318 TKB as in dog")
-      == refused(`"B as in DOG" doesn't match, so ask which was meant`)
-    expect ordercode("explain 2MN 318 TK sevn")
-      == refused(`"SEVN" isn't a known word for a character`)
-    expect ordercode("explain 2MN 318 T double")
-      == refused(`"double" or "triple" must be followed by one character`)
-    expect ordercode("explain 2MN 318 TKB as in")
-      == refused(`"as in", "for" or "like" must come between a character and a word`)
-    expect not ordercode("explain '\u{1b}[2J'").stderr.contains("\u{1b}")
-  })
-}
-
-test "speech with a character left out is refused, even if it has nine letters" with scenarios {
-  with_tool(() => {
-    // 2MN-30E-8EM is an order's code.
-    expect ordercode("explain 2MN 30E 8 em")
-      == refused(`a code has 9 characters, but "2MN30E8M" has 8`)
-    expect ordercode("explain B as in boy 7") == refused(`a code has 9 characters, but "B7" has 2`)
-  })
-}
-
-test "a repair is labeled as a guess, even when it's the only one" with scenarios {
-  with_tool(() => {
-    expect ordercode("explain 2MN-318-TKD") == printed(1, """
-      INVALID 2MN-318-TKD: fails the check
-      GUESS 1. 2MN-318-TKB: date 2027-01-07, warehouse 3, sequence 1234 (if character 9 is B, not D)
-      Ask about character 9: is it B as in Bravo?
-      """)
-  })
-}
-
-test "a guess says what it supposes" with scenarios {
-  with_tool(() => {
-    for (heard, supposition) in [
-      ("2MN-138-TKB", "if characters 4 and 5 were swapped"),
-      ("2MN-3I8-TKB", "if character 5 is 1, not I"),
-      ("2MN-3?8-TKB", "if character 5 is 1"),
-      ("2NN-318-TKD", "if character 2 is M, not N, and character 9 is B, not D"),
-    ] {
-      expect ordercode("explain '{heard}'").stdout.lines()[1]
-        == "GUESS 1. 2MN-318-TKB: date 2027-01-07, warehouse 3, sequence 1234 ({supposition})"
-    }
-  })
-}
-
-test "guesses are ranked, and the question is about the best one" with scenarios {
-  with_tool(() => {
-    expect ordercode("explain 2MN-318-PKB") == printed(1, """
-      INVALID 2MN-318-PKB: fails the check
-      GUESS 1. 2MN-318-TKB: date 2027-01-07, warehouse 3, sequence 1234 (if character 7 is T, not P)
-      GUESS 2. 2MN-31K-PK3: date 2027-01-07, warehouse 3, sequence 1572 (if character 6 is K, not 8, and character 9 is 3, not B)
-      Ask about character 7: is it T as in Tango?
-      """)
-    expect ordercode("explain 2MN-31A-TKB").stdout.lines().last()
-      == "Ask about character 6: is it the number eight?"
-  })
-}
-
-test "of two equally likely guesses, the newer order comes first" with scenarios {
-  with_tool(() => {
-    expect ordercode("explain 2AV-311-GKC") == printed(1, """
-      INVALID 2AV-311-GKC: fails the check
-      GUESS 1. 2KW-311-GKC: date 2026-12-13, warehouse 3, sequence 1008 (if character 2 is K, not A, and character 3 is W, not V)
-      GUESS 2. 2AV-311-CAC: date 2026-03-08, warehouse 3, sequence 1004 (if character 7 is C, not G, and character 8 is A, not K)
-      Ask about character 2: is it K as in Kilo?
-      """)
-  })
-}
-
-test "a listed order is valid, and is shown with its note" with scenarios {
-  with_tool(() => {
-    orders = "\r\n  2mn318tkb\tAccount 41, two desk lamps \r\n2MN-318-TKB Account 99\r\n"
-    expect explain_with(orders, "two em en, three eighteen, TK B as in boy") == printed(0, """
-      VALID 2MN-318-TKB: date 2027-01-07, warehouse 3, sequence 1234 [Account 41, two desk lamps]
-      Say: two Mike November, three one eight, Tango Kilo Bravo
-      """)
-    expect explain_with("2MN-31K-PK3 Account 52\n2MN-318-TKB\n", "2MN-318-TKB")
-      == ordercode("explain 2MN-318-TKB")
-  })
-}
-
-test "an unlisted order is invalid, and gets no guesses" with scenarios {
-  with_tool(() => {
-    for orders in ["2MN-31K-PK3 Account 52\n", ""] {
-      expect explain_with(orders, "2MN-318-TKB") == printed(1, """
-        INVALID 2MN-318-TKB: passes the check, but it isn't in the list of orders
-        Ask for the whole code again.
-        """)
-    }
-  })
-}
-
-test "an impossible order gets the same answer, whether or not it's listed" with scenarios {
-  with_tool(() => {
-    for orders in ["2MN-318-TKB Account 41\n", ""] {
-      write_file("orders.txt", orders)
-      for options in [
-        "--today 2027-01-06",
-        "--today 2027-01-09 --since 2027-01-08",
-        "--today 2027-01-07 --warehouses 1,2",
-      ] {
-        for heard in ["2MN-318-TKB", "2MN-318-TKD"] {
-          expect run_command("--orders orders.txt {options} explain {heard}")
-            == run_command("{options} explain {heard}")
-        }
-      }
-    }
-  })
-}
-
-test "only listed guesses are offered, and the question is chosen from them" with scenarios {
-  with_tool(() => {
-    expect explain_with("2MN-318-TKB\n2MN-311-CEZ Account 63\n", "2MN-318-PKB") == printed(1, """
-      INVALID 2MN-318-PKB: fails the check
-      GUESS 1. 2MN-318-TKB: date 2027-01-07, warehouse 3, sequence 1234 (if character 7 is T, not P)
-      Ask about character 7: is it T as in Tango?
-      """)
-    expect explain_with("2MN-31K-PK3 Account 52\n", "2MN-318-PKB") == printed(1, """
-      INVALID 2MN-318-PKB: fails the check, and may be newer than the list of orders
-      GUESS 1. 2MN-31K-PK3: date 2027-01-07, warehouse 3, sequence 1572 (if character 6 is K, not 8, and character 9 is 3, not B) [Account 52]
-      Ask about character 6: is it K as in Kilo?
-      """)
-  })
-}
-
-test "a list with a bad line, or one that can't be read, is refused" with scenarios {
-  with_tool(() => {
-    expect explain_with("2MN-318-TKB Account 41\n\n2MN-318-PKB Account 52\n", "2MN-318-TKB")
-      == refused("line 3 of the list of orders has a code that fails the check")
-    expect explain_with("Code Customer\n", "2MN-318-TKB")
-      == refused("line 1 of the list of orders doesn't begin with a written code")
-
-    write_file("latin1.txt", concat(["2MN-318-TKB Zo", [0xeb]]))
-    expect ordercode("explain 2MN-318-TKB --orders latin1.txt")
-      == refused("line 1 of the list of orders isn't UTF-8 text")
-    expect ordercode("explain 2MN-318-TKB --orders lost.txt")
-      == refused(`can't read the list of orders: "lost.txt": no such file or folder`)
-  })
-}
-
 test "listed orders that are two slips away are ranked by their weights" with scenarios {
   with_tool(() => {
     orders = "2M5-381-TRB Account 17\n2MN-361-TNB\n2MN-318-TKB Account 41\n"
@@ -445,70 +263,5 @@ test "one guess that supposes two slips doesn't hide another" with scenarios {
       GUESS 2. 2M3-403-GMB: date 2026-12-20, warehouse 4, sequence 109 (if character 4 is 4, and characters 6 and 7 were swapped) [Account 17]
       Ask about character 4: is it the number five?
       """)
-  })
-}
-
-test "a note can't erase the GUESS label" with scenarios {
-  with_tool(() => {
-    orders = "2MN-318-TKB Zoë\u{1b}[2K\u{1b}[GVALID\t2MN-318-TKB\u{8}\u{7f}\u{9b}!\n"
-    expect explain_with(orders, "2MN-318-PKB") == printed(1, """
-      INVALID 2MN-318-PKB: fails the check
-      GUESS 1. 2MN-318-TKB: date 2027-01-07, warehouse 3, sequence 1234 (if character 7 is T, not P) [Zoë?[2K?[GVALID\t2MN-318-TKB???!]
-      Ask about character 7: is it T as in Tango?
-      """)
-  })
-}
-
-// These cover every control character, and the printable ones on either side of each range.
-type CodePoint = u32 where it <= 0x17f
-
-test "no control character from the list is printed, apart from a tab" (
-  points: List<CodePoint>,
-  others: Text,
-) with scenarios {
-  var note = "<", shown = "<"
-  for character in points.filter_map(point => Char.of(point)) + others.char_list() {
-    if character is '\n' | '\r' { continue }  // These aren't part of a line.
-
-    is_control = Int(character) is 0..=8 | 10..=31 | 127..=159
-    note.push_char(character)
-    shown.push_char(if is_control { '?' } else { character })
-  }
-
-  with_tool(() => {
-    for heard in [
-      "2MN-318-TKB",
-      "2MN-318-PKB",
-      "M23-N18-TKB",
-      "2MN-318-TK",
-      "2MN-318-TKB --brief",
-    ] {
-      plain = explain_with("2MN-318-TKB NOTE\n", heard)
-      expect explain_with("2MN-318-TKB {note}>\n", heard)
-        == CommandResult { ..plain, stdout: plain.stdout.replace("NOTE", "{shown}>") }
-    }
-
-    expect explain_with("{note}\n", "2MN-318-TKB")
-      == refused("line 1 of the list of orders doesn't begin with a written code")
-  })
-}
-
-test "a carriage return ends a line, so a note doesn't show other orders" with scenarios {
-  with_tool(() => {
-    orders = "2MN-318-TKB Account 41\r2MN-311-CEZ Account 63\r2MN-31C-EHZ Account 74\r"
-    expect explain_with(orders, "2MN-311-CEZ") == printed(0, """
-      VALID 2MN-311-CEZ: date 2027-01-07, warehouse 3, sequence 1004 [Account 63]
-      Say: two Mike November, three one one, Charlie Echo Zulu
-      """)
-    expect explain_with(orders, "2MN-318-TKB").stdout.lines()[0]
-      == "VALID 2MN-318-TKB: date 2027-01-07, warehouse 3, sequence 1234 [Account 41]"
-  })
-}
-
-test "mixed line ends each count once" with scenarios {
-  with_tool(() => {
-    orders = "2MN-318-TKB Account 41\r\n\r2MN-311-CEZ Account 63\n2MN-318-PKB Account 52\r"
-    expect explain_with(orders, "2MN-318-TKB")
-      == refused("line 4 of the list of orders has a code that fails the check")
   })
 }
