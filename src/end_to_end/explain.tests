@@ -13,6 +13,16 @@ test "explain decodes a valid code" with scenarios {
   })
 }
 
+test "double seven is two sevens, but double u is one W" with scenarios {
+  with_tool(() => {
+    expect ordercode("explain '2MN, double seven double u, B for boy, Golf, Kilo'")
+      == printed(0, """
+        VALID 2MN-77W-BGK: date 2027-01-07, warehouse 7, sequence 7575
+        Say: two Mike November, seven seven Whiskey, Bravo Golf Kilo
+        """)
+  })
+}
+
 test "a number that ends a group doesn't run on into the next" with scenarios {
   with_tool(() => {
     expect ordercode("explain two em en, three twenty, five F two") == printed(0, """
@@ -35,8 +45,11 @@ test "explain says why it can't make out a code" with scenarios {
   with_tool(() => {
     expect ordercode("explain 2MN-318") == refused(`a code has 9 characters, but "2MN318" has 6`)
     expect ordercode("explain 2MN/318/TKB") == refused("'/' can't be part of a code")
-    expect ordercode("explain 2MN 318 TKB as in dog")
-      == refused(`"B as in DOG" doesn't match, so ask which was meant`)
+    for said in ["2MN 318 TKB as in dog", "'2MN 318 TK B as in dog'"] {
+      expect ordercode("explain {said}")
+        == refused(`"B as in DOG" doesn't match, so ask which was meant`)
+    }
+
     expect ordercode("explain 2MN 318 TK sevn")
       == refused(`"SEVN" isn't a known word for a character`)
     expect ordercode("explain 2MN 318 T double")
@@ -90,6 +103,17 @@ test "guesses are ranked, and the question is about the best one" with scenarios
       """)
     expect ordercode("explain 2MN-31A-TKB").stdout.lines().last()
       == "Ask about character 6: is it the number eight?"
+  })
+}
+
+test "a swap ranks above two confusable characters" with scenarios {
+  with_tool(() => {
+    expect ordercode("explain 2MN-42G-26H") == printed(1, """
+      INVALID 2MN-42G-26H: fails the check
+      GUESS 1. 2MN-422-G6H: date 2027-01-07, warehouse 4, sequence 2000 (if characters 6 and 7 were swapped)
+      GUESS 2. 2MN-42J-2GH: date 2027-01-07, warehouse 4, sequence 2482 (if character 6 is J, not G, and character 8 is G, not 6)
+      Ask about character 6: is it the number two?
+      """)
   })
 }
 

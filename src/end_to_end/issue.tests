@@ -10,6 +10,13 @@ test "issue prints just the code" with scenarios {
   })
 }
 
+test "issue takes a leap day, and the highest warehouse and sequence number" with scenarios {
+  with_tool(() => {
+    expect ordercode("issue 30 29790 --date 2024-02-29")
+      == CommandResult { stdout: "1J1-ZZZ-ZN4\n" }
+  })
+}
+
 test "a store can issue codes on its first day" with scenarios {
   with_tool(() => {
     expect ordercode("--since 2027-01-07 issue 3 1234") == CommandResult { stdout: "2MN-318-TKB\n" }
@@ -19,6 +26,7 @@ test "a store can issue codes on its first day" with scenarios {
 test "issue refuses an impossible order" with scenarios {
   with_tool(() => {
     expect ordercode("--warehouses 1-4 issue 5 1") == refused("there is no warehouse 5")
+    expect ordercode("issue 5 1 --warehouses 1-4,7") == refused("there is no warehouse 5")
     expect ordercode("issue 3 1 --date 2027-01-08")
       == refused("2027-01-08 is after today, 2027-01-07")
     expect ordercode("--since 2026-01-01 issue 3 1 --date 2025-12-31")

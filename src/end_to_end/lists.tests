@@ -13,6 +13,15 @@ test "an unlisted order is invalid, and gets no guesses" with scenarios {
   })
 }
 
+test "a listed order is still invalid if it's after today" with scenarios {
+  with_tool(() => {
+    expect explain_with("2MP-318-TXZ Account 41\n", "2MP-318-TXZ") == printed(1, """
+      INVALID 2MP-318-TXZ: passes the check, but 2027-01-08 is after today, 2027-01-07
+      Ask for the whole code again.
+      """)
+  })
+}
+
 test "an impossible order gets the same answer, whether or not it's listed" with scenarios {
   with_tool(() => {
     for orders in ["2MN-318-TKB Account 41\n", ""] {

@@ -14,6 +14,17 @@ test "a listed order is valid, and is shown with its note" with scenarios {
   })
 }
 
+test "a guess is shown with its own note, and not a similar order's" with scenarios {
+  with_tool(() => {
+    orders = "2MN-418-TYJ Account 52\n2MN-318-TKB Account 41\n"
+    expect explain_with(orders, "2MN-418-TKB") == printed(1, """
+      INVALID 2MN-418-TKB: fails the check
+      GUESS 1. 2MN-318-TKB: date 2027-01-07, warehouse 3, sequence 1234 (if character 4 is 3, not 4) [Account 41]
+      Ask about character 4: is it the number three?
+      """)
+  })
+}
+
 test "a carriage return ends a line, so a note doesn't show other orders" with scenarios {
   with_tool(() => {
     orders = "2MN-318-TKB Account 41\r2MN-311-CEZ Account 63\r2MN-31C-EHZ Account 74\r"
@@ -68,5 +79,12 @@ test "no control character from the list is printed, apart from a tab" (
 
     expect explain_with("{note}\n", "2MN-318-TKB")
       == refused("line 1 of the list of orders doesn't begin with a written code")
+  })
+}
+
+test "a direction mark in a note is shown unchanged" with scenarios {
+  with_tool(() => {
+    expect explain_with("2MN-318-TKB Account \u{202e}41\n", "2MN-318-TKB").stdout.lines()[0]
+      == "VALID 2MN-318-TKB: date 2027-01-07, warehouse 3, sequence 1234 [Account \u{202e}41]"
   })
 }

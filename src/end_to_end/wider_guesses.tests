@@ -39,6 +39,16 @@ test "two slips are described in position order" with scenarios {
   })
 }
 
+test "two swaps are repaired, from a list that begins with a byte-order mark" with scenarios {
+  with_tool(() => {
+    expect explain_with("\u{feff}2MN-318-TKB Account 41\n", "M2N-318-TBK") == printed(1, """
+      INVALID M2N-318-TBK: fails the check
+      GUESS 1. 2MN-318-TKB: date 2027-01-07, warehouse 3, sequence 1234 (if characters 1 and 2 were swapped, and characters 8 and 9 were swapped) [Account 41]
+      Ask about character 1: is it the number two?
+      """)
+  })
+}
+
 test "orders that are two slips away aren't searched for if one is a single slip away"
     with scenarios {
   with_tool(() => {
