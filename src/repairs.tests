@@ -24,18 +24,22 @@ fn widest_store() -> Store {
 // The guesses that suppose just one wrong character or one swap.
 fn single_slip_guesses(heard: Code) -> List<Code> {
   guesses_for(heard, widest_store())
-    .filter(guess => guess.slip is not :two_wrong(_, _))
+    .filter(guess => guess.slip.is_single())
     .map(guess => guess.code)
 }
 
-test "a wrong character is repaired, and no other single slip explains it" {
+test "each wrong character in one code is repaired, and no other single slip explains it" {
   issued = code("2MN-318-TKB")
   var heard = copy issued
   heard[each(0..9)] = hearable[each(0..hearable.size)]
   if heard != issued { expect single_slip_guesses(heard) == [issued] }
 }
 
-test "the same holds for any order" (sample: Sample, at: Position, digit: Digit) {
+test "a wrong character in any code is repaired, and no other single slip explains it" (
+  sample: Sample,
+  at: Position,
+  digit: Digit,
+) {
   var heard = sample.code()
   heard[at] = alphabet.character_of(digit)
   if heard != sample.code() { expect single_slip_guesses(heard) == [sample.code()] }

@@ -8,6 +8,11 @@ import ./model { Account }
 data Listed { code: Code, order: Order, note: Text }
 data Candidate { listed: Listed, account: Account }
 
+// The order that the customer is calling about.
+fn real_order(sequence: Sequence) -> Order {
+  Order { date: date("2027-01-07"), warehouse: 3, sequence }
+}
+
 // The real order, and about half of those that differ from it in one field's digit. Some of them
 // are impossible in `store_with`.
 fn orders_near(real: Order, seed: u8) -> List<Listed> {
@@ -135,7 +140,7 @@ test "the report matches the model after one, two or three mistakes" (
   mistakes: [Mistake; 3],
 ) {
   set_time_limit(120s)
-  real = Order { date: date("2027-01-07"), warehouse: 3, sequence }
+  real = real_order(sequence)
   list = orders_near(real, seed)
   for count in 1..=3 {
     heard = garbled(codes.encode(real), mistakes[..count])
@@ -152,7 +157,7 @@ test "the report matches the model when the caller's order is missing from the l
   mistakes: [Mistake; 2],
 ) {
   set_time_limit(120s)
-  real = Order { date: date("2027-01-07"), warehouse: 3, sequence }
+  real = real_order(sequence)
   exported = time.Date.from_day_number(real.date.day_number() - days_old)
 
   // Impossible orders stay, however late they are, since they don't show that the list is fresh.
@@ -175,7 +180,7 @@ test "the report matches the model after a dropped or an extra character, and on
   mistake: Mistake,
 ) {
   set_time_limit(120s)
-  real = Order { date: date("2027-01-07"), warehouse: 3, sequence }
+  real = real_order(sequence)
   list = orders_near(real, seed)
   for whole in [codes.encode(real), garbled(codes.encode(real), [mistake])] {
     (at, gap) = (place % 9, place % 10)
@@ -187,11 +192,9 @@ test "the report matches the model after a dropped or an extra character, and on
 }
 
 test "the report matches the model when one swap competes with two confusable characters" {
-  real = Order { date: date("2027-01-07"), warehouse: 3, sequence: 3 }
-  expect_report_matches_model("2MN300Y3B", orders_near(real, 0))
+  expect_report_matches_model("2MN300Y3B", orders_near(real_order(3), 0))
 }
 
 test "the report matches the model when one slip ties with two, in another warehouse" {
-  real = Order { date: date("2027-01-07"), warehouse: 3, sequence: 25 }
-  expect_report_matches_model("2MN300T5D", orders_near(real, 0))
+  expect_report_matches_model("2MN300T5D", orders_near(real_order(25), 0))
 }
