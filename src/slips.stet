@@ -1,4 +1,6 @@
 // The ways that a code gets garbled, and how likely each one is.
+part proofs/slips
+
 import ./codes { Code, Position, code_size }
 import ./speech
 
@@ -50,89 +52,16 @@ pub type Slip =
 
 pub fn Slip.is_single(self) -> Bool { self is :wrong(_) | :swapped(_, _) }
 
-pub spec fn is_wrong_at(heard: [u8], meant: Code, wrong: Position) -> Bool {
-  heard.size == code_size and every at in 0..code_size { (heard[at] != meant[at]) == (at == wrong) }
-}
-
-pub spec fn is_wrong_at_both(heard: [u8], meant: Code, i: Position, j: Position) -> Bool {
-  heard.size == code_size
-    and i < j
-    and every at in 0..code_size { (heard[at] != meant[at]) == (at == i or at == j) }
-}
-
-pub spec fn is_swapped_at(heard: [u8], meant: Code, left: Position) -> Bool {
-  left + 1 < code_size
-    and is_wrong_at_both(heard, meant, left, left + 1)
-    and heard[left] == meant[left + 1]
-    and heard[left + 1] == meant[left]
-}
-
-// One character is wrong, or two unequal neighbors are swapped.
-pub spec fn is_one_slip(heard: [u8], meant: Code) -> Bool {
-  any at in 0..code_size {
-    is_wrong_at(heard, meant, at) or is_swapped_at(heard, meant, at)
+// The result is out of `certain` squared, so that it can be the product of two chances.
+pub fn Slip.likelihood(self, heard: [u8], meant: Code) -> Int {
+  match self {
+    :wrong(at) => likeness(heard[at], meant[at]).chance * certain
+    :swapped(_, _) => swap_chance * certain
+    :two_wrong(i, j) => likeness(heard[i], meant[i]).chance * likeness(heard[j], meant[j]).chance
+    :swapped_and_wrong(_, at) => swap_chance * likeness(heard[at], meant[at]).chance
+    :two_swaps(_, _) => swap_chance * swap_chance
+    :dropped(_) | :extra(_) => 1  // These rank equally, and never compete with another kind.
   }
-}
-
-pub proof fn one_slip_fails(heard: Code, issued: Code) {
-  require codes.passes_check(issued) and is_one_slip(heard, issued)
-
-  claim not codes.passes_check(heard)
-
-  prove every at in 0..code_size {
-    if is_wrong_at(heard, issued, at) { not codes.passes_check(heard) }
-  } by {
-    codes.wrong_character_fails(issued, heard, at)
-  }
-
-  prove every at in 0..code_size {
-    if is_swapped_at(heard, issued, at) { not codes.passes_check(heard) }
-  } by {
-    codes.swap_fails(issued, heard, at)
-  }
-}
-
-// This slip is the whole difference between the codes.
-pub spec fn explains(slip: Slip, heard: [u8], meant: Code) -> Bool {
-  match slip {
-    :wrong(at) => is_wrong_at(heard, meant, at)
-    :swapped(i, j) => j == i + 1 and is_swapped_at(heard, meant, i)
-    :two_wrong(i, j) => is_wrong_at_both(heard, meant, i, j)
-    :swapped_and_wrong(left, wrong) => has_swap_at(heard, meant, left)
-      and not (left <= wrong <= left + 1)
-      and every at in 0..code_size {
-        (heard[at] != meant[at]) == (left <= at <= left + 1 or at == wrong)
-      }
-    :two_swaps(i, j) => i + 1 < j
-      and has_swap_at(heard, meant, i)
-      and has_swap_at(heard, meant, j)
-      and every at in 0..code_size {
-        (heard[at] != meant[at]) == (i <= at <= i + 1 or j <= at <= j + 1)
-      }
-    :dropped(at) => is_extra_at(meant, heard, at)
-    :extra(at) => is_extra_at(heard, meant, at)
-  }
-}
-
-pub proof fn slip_changes_code(slip: Slip, heard: Code, meant: Code) {
-  require explains(slip, heard, meant)
-
-  claim heard != meant
-}
-
-// Without this character, the longer one would be the shorter.
-spec fn is_extra_at(longer: [u8], shorter: [u8], extra: Int) -> Bool {
-  longer.size == shorter.size + 1
-    and 0 <= extra < longer.size
-    and (every at in 0..extra { longer[at] == shorter[at] })
-    and every at in extra..shorter.size { longer[at + 1] == shorter[at] }
-}
-
-spec fn has_swap_at(heard: [u8], meant: Code, left: Position) -> Bool {
-  heard.size == code_size
-    and left + 1 < code_size
-    and heard[left] == meant[left + 1]
-    and heard[left + 1] == meant[left]
 }
 
 // Returns the slip that would turn one code into the other, or none if there's no plausible one.
@@ -148,33 +77,6 @@ pub fn between(heard: Code, meant: Code) -> Slip? {
     [i, j] if is_confusable(heard[i], meant[i]) and is_confusable(heard[j], meant[j]) =>
       :two_wrong(i, j)
     else => none
-  }
-}
-
-pub spec fn is_dropped_or_extra(heard: [u8], meant: Code) -> Bool {
-  any at in 0..code_size + 1 {
-    is_extra_at(meant, heard, at) or is_extra_at(heard, meant, at)
-  }
-}
-
-pub spec fn is_two_slips(heard: [u8], meant: Code) -> Bool {
-  any slip: Slip {
-    slip is :two_wrong(_, _) | :swapped_and_wrong(_, _) | :two_swaps(_, _)
-      and explains(slip, heard, meant)
-  }
-}
-
-pub proof fn two_slips_fail(heard: Code, issued: Code) {
-  require codes.passes_check(issued) and is_two_slips(heard, issued)
-
-  claim not codes.passes_check(heard)
-
-  match two_between(heard, issued) {
-    some(:two_wrong(i, j)) => codes.two_wrong_characters_fail(issued, heard, i, j)
-    some(:swapped_and_wrong(left, at)) =>
-      codes.swap_and_wrong_character_fail(issued, heard, left, at)
-    some(:two_swaps(i, j)) => codes.two_swaps_fail(issued, heard, i, j)
-    else => {}
   }
 }
 
@@ -238,14 +140,78 @@ pub fn differences(heard: [u8], meant: Code) -> List<Position> {
   positions
 }
 
-// The result is out of `certain` squared, so that it can be the product of two chances.
-pub fn Slip.likelihood(self, heard: [u8], meant: Code) -> Int {
-  match self {
-    :wrong(at) => likeness(heard[at], meant[at]).chance * certain
-    :swapped(_, _) => swap_chance * certain
-    :two_wrong(i, j) => likeness(heard[i], meant[i]).chance * likeness(heard[j], meant[j]).chance
-    :swapped_and_wrong(_, at) => swap_chance * likeness(heard[at], meant[at]).chance
-    :two_swaps(_, _) => swap_chance * swap_chance
-    :dropped(_) | :extra(_) => 1  // These rank equally, and never compete with another kind.
+// The rest of this file defines the slips for claims, and never runs.
+
+// One character is wrong, or two unequal neighbors are swapped.
+pub spec fn is_one_slip(heard: [u8], meant: Code) -> Bool {
+  any at in 0..code_size {
+    is_wrong_at(heard, meant, at) or is_swapped_at(heard, meant, at)
   }
+}
+
+pub spec fn is_two_slips(heard: [u8], meant: Code) -> Bool {
+  any slip: Slip {
+    slip is :two_wrong(_, _) | :swapped_and_wrong(_, _) | :two_swaps(_, _)
+      and explains(slip, heard, meant)
+  }
+}
+
+pub spec fn is_dropped_or_extra(heard: [u8], meant: Code) -> Bool {
+  any at in 0..code_size + 1 {
+    is_extra_at(meant, heard, at) or is_extra_at(heard, meant, at)
+  }
+}
+
+// This slip is the whole difference between the codes.
+pub spec fn explains(slip: Slip, heard: [u8], meant: Code) -> Bool {
+  match slip {
+    :wrong(at) => is_wrong_at(heard, meant, at)
+    :swapped(i, j) => j == i + 1 and is_swapped_at(heard, meant, i)
+    :two_wrong(i, j) => is_wrong_at_both(heard, meant, i, j)
+    :swapped_and_wrong(left, wrong) => has_swap_at(heard, meant, left)
+      and not (left <= wrong <= left + 1)
+      and every at in 0..code_size {
+        (heard[at] != meant[at]) == (left <= at <= left + 1 or at == wrong)
+      }
+    :two_swaps(i, j) => i + 1 < j
+      and has_swap_at(heard, meant, i)
+      and has_swap_at(heard, meant, j)
+      and every at in 0..code_size {
+        (heard[at] != meant[at]) == (i <= at <= i + 1 or j <= at <= j + 1)
+      }
+    :dropped(at) => is_extra_at(meant, heard, at)
+    :extra(at) => is_extra_at(heard, meant, at)
+  }
+}
+
+pub spec fn is_wrong_at(heard: [u8], meant: Code, wrong: Position) -> Bool {
+  heard.size == code_size and every at in 0..code_size { (heard[at] != meant[at]) == (at == wrong) }
+}
+
+pub spec fn is_wrong_at_both(heard: [u8], meant: Code, i: Position, j: Position) -> Bool {
+  heard.size == code_size
+    and i < j
+    and every at in 0..code_size { (heard[at] != meant[at]) == (at == i or at == j) }
+}
+
+pub spec fn is_swapped_at(heard: [u8], meant: Code, left: Position) -> Bool {
+  left + 1 < code_size
+    and is_wrong_at_both(heard, meant, left, left + 1)
+    and heard[left] == meant[left + 1]
+    and heard[left + 1] == meant[left]
+}
+
+spec fn has_swap_at(heard: [u8], meant: Code, left: Position) -> Bool {
+  heard.size == code_size
+    and left + 1 < code_size
+    and heard[left] == meant[left + 1]
+    and heard[left + 1] == meant[left]
+}
+
+// Without this character, the longer one would be the shorter.
+spec fn is_extra_at(longer: [u8], shorter: [u8], extra: Int) -> Bool {
+  longer.size == shorter.size + 1
+    and 0 <= extra < longer.size
+    and (every at in 0..extra { longer[at] == shorter[at] })
+    and every at in extra..shorter.size { longer[at + 1] == shorter[at] }
 }
