@@ -1,7 +1,7 @@
 // The words that the agent reads.
 import time
 import ./codes { Code, Order, Position, code_size, grouped, with_dashes }
-import ./dashes
+import ./proofs/shown_codes
 import ./order_lists { BadLine }
 import ./repairs { Guess }
 import ./speech { Unclear }
@@ -73,16 +73,16 @@ pub fn describe(heard: [u8], verdict: Verdict, store: Store) -> List<Text> {
   // may mention any code.
   claim every line in result {
     line.starts_with("GUESS ")
-      or dashes.shows_no_code_but(heard, line)
+      or shown_codes.shows_no_code_but(heard, line)
       or (verdict is :valid(order)
         and line == valid_line(heard, order) + note_text(order, store)
-        and dashes.shows_no_code_but(heard, valid_line(heard, order)))
+        and shown_codes.shows_no_code_but(heard, valid_line(heard, order)))
   }
 
   match verdict {
     :valid(order) => {
       read_back = "Say: {speech.say(heard)}"
-      proof dashes.line_shows_no_code(heard, read_back)
+      proof shown_codes.line_shows_no_code(heard, read_back)
       [heading("VALID ", heard, describe_order(order)) + describe_note(order, store), read_back]
     }
     :impossible(order, objection) => {
@@ -113,52 +113,20 @@ pub fn describe_briefly(verdict: Verdict) -> Text? {
   }
 }
 
-// The brief answer names the order that the full report puts first, and is only missing if the
-// report offers none.
-pub proof fn brief_answer_agrees(
-  heard: [u8],
-  store: Store,
-  verdict: Verdict,
-  report: List<Text>,
-  brief: Text?,
-) {
-  require verdict == verdicts.judge(heard, store)
-  require report == describe(heard, verdict, store) and brief == describe_briefly(verdict)
-
-  claim match brief {
-    some(answer) if answer.starts_with("GUESS ") =>
-      report[1].starts_with("GUESS 1. " + with_dashes(answer.bytes[6..]) + ": ")
-    some(answer) => report[0].starts_with("VALID " + with_dashes(answer) + ": ")
-    none => report.size == 2 and report[0].starts_with("INVALID ") and report[1] == ask_again
-  }
-
-  prove signed_decimal(1) == "1"  // This is how the first guess's rank is written.
-}
-
-// An agent never pastes an impossible or unlisted order, or a repair that looks like a sure answer.
-pub proof fn brief_answer_is_safe_to_paste(heard: [u8], store: Store) {
-  claim if describe_briefly(verdicts.judge(heard, store)) is some(answer) {
-    codes.as_code(answer.bytes.last_items(code_size)) is some(code)
-      and codes.decode(code) is some(order)
-      and stores.accepts(store, order)
-      and (answer == heard or answer == "GUESS " + code[..])
-  }
-}
-
 fn heading(label: Str, heard: [u8], details: Str) -> Text {
   proved require label == "VALID " or label == "INVALID "
-  proved require dashes.has_no_code_dash(details)
+  proved require shown_codes.has_no_code_dash(details)
   require heard.size == code_size or not heard.has('-')  // `speech.hear` drops every dash.
 
   claim result == label + with_dashes(heard) + ": " + details
-  claim dashes.shows_no_code_but(heard, result)
+  claim shown_codes.shows_no_code_but(heard, result)
 
-  proof dashes.heading_shows_one_code(label, heard, details)
+  proof shown_codes.heading_shows_one_code(label, heard, details)
   "{label}{grouped(heard)}: {details}"
 }
 
 fn describe_failure(size: Size, may_be_newer: Bool) -> Text {
-  claim dashes.has_no_code_dash(result)
+  claim shown_codes.has_no_code_dash(result)
   claim if size == code_size {
     result.ends_with(", and may be newer than the list of orders") == may_be_newer
   }
@@ -233,7 +201,7 @@ fn describe_change(heard: [u8], meant: Code, at: Position) -> Text {
 }
 
 fn next_question(guesses: [Guess], asked: Position?) -> Text {
-  claim dashes.has_no_code_dash(result)
+  claim shown_codes.has_no_code_dash(result)
 
   // It gives away just one character of a guess, so it can't spell one out in words either.
   claim result
@@ -255,13 +223,13 @@ fn question_about(at: Position, character: u8) -> Text {
 
 fn describe_order(order: Order) -> Text {
   claim result == order_text(order)
-  claim dashes.has_no_code_dash(result)
+  claim shown_codes.has_no_code_dash(result)
 
   "date {order.date}, warehouse {order.warehouse}, sequence {order.sequence}"
 }
 
 pub fn describe_objection(objection: Objection, order: Order, store: Store) -> Text {
-  claim dashes.has_no_code_dash(result)
+  claim shown_codes.has_no_code_dash(result)
 
   match objection {
     :too_early => "{order.date} is before the earliest possible date, {store.since}"
@@ -291,4 +259,36 @@ pub fn describe_bad_line(line: BadLine) -> Text {
   }
 
   "line {line.number} of the list of orders {fault}"
+}
+
+// The brief answer names the order that the full report puts first, and is only missing if the
+// report offers none.
+pub proof fn brief_answer_agrees(
+  heard: [u8],
+  store: Store,
+  verdict: Verdict,
+  report: List<Text>,
+  brief: Text?,
+) {
+  require verdict == verdicts.judge(heard, store)
+  require report == describe(heard, verdict, store) and brief == describe_briefly(verdict)
+
+  claim match brief {
+    some(answer) if answer.starts_with("GUESS ") =>
+      report[1].starts_with("GUESS 1. " + with_dashes(answer.bytes[6..]) + ": ")
+    some(answer) => report[0].starts_with("VALID " + with_dashes(answer) + ": ")
+    none => report.size == 2 and report[0].starts_with("INVALID ") and report[1] == ask_again
+  }
+
+  prove signed_decimal(1) == "1"  // This is how the first guess's rank is written.
+}
+
+// An agent never pastes an impossible or unlisted order, or a repair that looks like a sure answer.
+pub proof fn brief_answer_is_safe_to_paste(heard: [u8], store: Store) {
+  claim if describe_briefly(verdicts.judge(heard, store)) is some(answer) {
+    codes.as_code(answer.bytes.last_items(code_size)) is some(code)
+      and codes.decode(code) is some(order)
+      and stores.accepts(store, order)
+      and (answer == heard or answer == "GUESS " + code[..])
+  }
 }

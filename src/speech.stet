@@ -1,6 +1,6 @@
 // Turns what a customer said, as the agent typed it, into the characters of a code.
 import ./codes { code_size }
-import ./dashes
+import ./proofs/shown_codes
 import ./vocabulary
 
 // Stands for a character that the agent didn't catch.
@@ -32,18 +32,18 @@ pub fn hear(said: Str, slack: Size = 0) -> List<u8> {
 
 // Returns the words with which to read a code back to the customer.
 pub fn say(code: [u8]) -> Text {
-  claim dashes.is_prose(result)
+  claim shown_codes.is_prose(result)
 
   groups = code.chunks(codes.group_size).map(group => say_group(group))
-  proof dashes.joined_prose(groups, ", ")
+  proof shown_codes.joined_prose(groups, ", ")
   groups.join(", ")
 }
 
 fn say_group(group: [u8]) -> Text {
-  claim dashes.is_prose(result)
+  claim shown_codes.is_prose(result)
 
   words = group.map(character => vocabulary.word_for(character))
-  proof dashes.joined_prose(words, " ")
+  proof shown_codes.joined_prose(words, " ")
   words.join(" ")
 }
 

@@ -1,5 +1,5 @@
 // The English words for characters and numbers. Words are matched in either case.
-import ./dashes
+import ./proofs/shown_codes
 
 // The first word for each character is the one that's hardest to mishear.
 const character_words: [(u8, Str); 36] = [
@@ -68,7 +68,7 @@ pub fn number_named(word: Str) -> Int? {
 
 // Returns the word to say over the phone for a digit or a capital letter.
 pub fn word_for(character: u8) -> Text {
-  claim dashes.is_prose(result)
+  claim shown_codes.is_prose(result)
 
   (_, words) = character_words.first_where(entry => entry.0 == character)
     else panic("not a digit or a capital letter")

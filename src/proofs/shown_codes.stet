@@ -1,5 +1,5 @@
 // Lets a proof tell which codes a line of text shows, by where its dashes are. Nothing here runs.
-import ./codes { Code, with_dashes }
+import ../codes { Code, with_dashes }
 
 // If a code that passes the check appears anywhere in the line, it's the one that was heard.
 pub spec fn shows_no_code_but(heard: [u8], line: [u8]) -> Bool {
