@@ -130,9 +130,7 @@ proof fn accepted_code_is_listed(code: Code, store: Store) {
 
   claim if store.orders is some(list) { list.notes.has(code) }
 
-  if codes.decode(code) is some(order) {
-    codes.order_has_one_code(code, codes.encode(order), order)
-  }
+  codes.decoded_order_encodes_back(code)
 }
 
 // This guess is likelier than any that's shown, and the list may only lack it because it was
@@ -253,7 +251,7 @@ fn guess_of(code: Code, slip: Slip, heard: [u8], store: Store) -> Guess? {
   claim if names_accepted_order(code, store) { result is not none }
 
   order = try codes.decode(code)
-  proof codes.order_has_one_code(code, codes.encode(order), order)
+  proof codes.decoded_order_encodes_back(code)
   if store.objection_to(order) is not none { return none }
 
   Guess { code, order, slip, likelihood: slip.likelihood(heard, code) }

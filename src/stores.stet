@@ -53,9 +53,7 @@ pub fn Store.lists_order_after(self, date: Date) -> Bool {
   prove every code, _ in list.notes {
     if codes.decode(code) is some(order) { codes.encode(order) == code }
   } by {
-    if codes.decode(code) is some(order) {
-      codes.order_has_one_code(code, codes.encode(order), order)
-    }
+    codes.decoded_order_encodes_back(code)
   }
 
   list.notes.any(

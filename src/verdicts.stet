@@ -66,7 +66,7 @@ pub fn judge(heard: [u8], store: Store) -> Verdict {
 
   code = codes.as_code(heard) else return repair_from_list(heard, store)
   order = codes.decode(code) else return repair(code, store)
-  proof codes.order_has_one_code(code, codes.encode(order), order)
+  proof codes.decoded_order_encodes_back(code)
   if store.objection_to(order) is some(objection) { return :impossible(order, objection) }
   :valid(order)
 }

@@ -14,6 +14,13 @@ pub proof fn order_has_one_code(one: Code, other: Code, order: Order) {
   }
 }
 
+// The order that a code decodes to encodes back to that very code.
+pub proof fn decoded_order_encodes_back(code: Code) {
+  claim if decode(code) is some(order) { encode(order) == code }
+
+  if decode(code) is some(order) { order_has_one_code(code, encode(order), order) }
+}
+
 pub proof fn wrong_character_fails(issued: Code, heard: Code, wrong: Position) {
   require passes_check(issued)
   require heard[wrong] != issued[wrong]
