@@ -94,11 +94,11 @@ fn store_of(options: Options) -> Store {
   today = options.today else local_date()
   if options.since.is_after(today) { fail Refusal { message: "--since is after today, {today}" } }
 
-  orders: OrderList? = if options.orders is some(file) { read_orders(file.path()) } else { none }
-  Store { since: options.since, today, warehouses, orders }
+  list: OrderList? = if options.orders is some(file) { read_list(file.path()) } else { none }
+  Store { since: options.since, today, warehouses, list }
 }
 
-fn read_orders(path: Path) -> OrderList {
+fn read_list(path: Path) -> OrderList {
   contents = io.read(path) catch e {
     fail Refusal { message: "can't read the list of orders: {e}" }
   }
@@ -114,7 +114,7 @@ fn local_date() -> Date {
 }
 
 fn issue(store: Store, date: Date, warehouse: Warehouse, sequence: Sequence) -> u8 {
-  proved require store.orders is none
+  proved require store.list is none
 
   claim succeeds
     == (codes.can_hold(date) and stores.is_possible(store, Order { date, warehouse, sequence }))
@@ -188,7 +188,7 @@ fn explain(store: Store, said: Str, is_brief: Bool) -> u8 {
 
 // Only a list of orders can repair a dropped or an extra character.
 fn slack_for(store: Store) -> Size {
-  if store.orders is none { 0 } else { 1 }
+  if store.list is none { 0 } else { 1 }
 }
 
 fn print_lines(lines: [Text]) {

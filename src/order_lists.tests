@@ -2,10 +2,20 @@ import ./codes { Order }
 import ./helpers { code }
 
 fn one_order(note: Str) -> OrderList {
-  OrderList { notes: Map.of_pairs([(code("2MN-318-TKB"), copy note)]) }
+  OrderList { notes_by_code: Map.of_pairs([(code("2MN-318-TKB"), copy note)]) }
 }
 
-expect parse(each("", "\n", " \t\r\n\r\n", "\u{feff}")).notes.is_empty()
+expect parse(each("", "\n", " \t\r\n\r\n", "\u{feff}")).codes().is_empty()
+
+test "a list tells a listed code from an unlisted one, and gives a note only if there is one" {
+  (noted, bare, unlisted) = (code("2MN-318-TKB"), code("2MN-311-CEZ"), code("2MN-31C-EHZ"))
+  list = parse("2MN-318-TKB Account 41\n2MN-311-CEZ\n")
+  expect list.codes() == [noted, bare]
+  expect list.has(noted) and list.has(bare) and not list.has(unlisted)
+  expect list.any_code(listed => listed == bare) and not list.any_code(listed => listed == unlisted)
+  expect list.note_for(noted) == "Account 41"
+  expect list.note_for(each(bare, unlisted)) is none
+}
 
 test "a code is in either case, with or without its dashes" {
   written = each("2MN-318-TKB", "2mn-318-tkb", "2MN318TKB", "2mN318tKb")
@@ -55,11 +65,11 @@ test "every order gets the note on its own first line" (orders: List<Order>) {
     contents.add("{codes.grouped(codes.encode(order))} Account {at}\n")
   }
 
-  notes = parse(contents).notes
-  expect orders.all(order => notes.has(codes.encode(order)))
-  for listed, note in notes {
+  list = parse(contents)
+  expect orders.all(order => list.has(codes.encode(order)))
+  for listed in list.codes() {
     expect orders.find_where(order => codes.encode(order) == listed) is some(at)
-      and note == "Account {at}"
+      and list.note_for(listed) == "Account {at}"
   }
 }
 
@@ -87,7 +97,7 @@ test "any mix of line ends gives each order its own note, and each line its numb
     contents.add(line.end.text)
   }
 
-  expect parse(contents).notes == notes
+  expect parse(contents).notes_by_code == notes
   expect parse("{contents}bad") fails BadLine { number: lines.size + 1, fault: :malformed }
 }
 

@@ -89,7 +89,7 @@ pub fn guesses_for(heard: Code, store: Store) -> List<Guess> {
 pub fn wider_guesses_for(heard: [u8], store: Store) -> List<Guess> {
   claim every guess in result { may_be_offered(guess, store) }
   claim every guess in result { slips.explains(guess.slip, heard, guess.code) }
-  claim if store.orders is none {
+  claim if store.list is none {
     result.is_empty()
   } else {
     is_widely_complete(result, heard, store)
@@ -97,11 +97,11 @@ pub fn wider_guesses_for(heard: [u8], store: Store) -> List<Guess> {
 
   claim is_ranked(result)
 
-  list = store.orders else return []
-  guesses = list.notes.keys().filter_map(code => wider_guess_of(code, heard, store))
+  list = store.list else return []
+  guesses = list.codes().filter_map(code => wider_guess_of(code, heard, store))
   prove is_widely_complete(guesses, heard, store) by {
     prove every real: Code {
-      if names_accepted_order(real, store) { list.notes.keys().has(real) }
+      if names_accepted_order(real, store) { list.codes().has(real) }
     } by {
       accepted_code_is_listed(real, store)
     }
@@ -128,7 +128,7 @@ fn wider_guess_of(code: Code, heard: [u8], store: Store) -> Guess? {
 proof fn accepted_code_is_listed(code: Code, store: Store) {
   require names_accepted_order(code, store)
 
-  claim if store.orders is some(list) { list.notes.has(code) }
+  claim if store.list is some(list) { list.has(code) }
 
   codes.decoded_order_encodes_back(code)
 }
@@ -136,8 +136,8 @@ proof fn accepted_code_is_listed(code: Code, store: Store) {
 // This guess is likelier than any that's shown, and the list may only lack it because it was
 // exported too early.
 pub spec fn calls_for_warning(guess: Guess, shown: [Guess], store: Store) -> Bool {
-  store.orders is some(list)
-    and not list.notes.has(guess.code)
+  store.list is some(list)
+    and not list.has(guess.code)
     and not stores.has_order_after(store, guess.order.date)
     and (shown.is_empty() or guess.likelihood > shown[0].likelihood)
 }
@@ -147,10 +147,10 @@ pub fn may_be_newer_than_list(heard: Code, shown: [Guess], store: Store) -> Bool
     calls_for_warning(guess, shown, store)
   }
 
-  list = store.orders else return false
+  list = store.list else return false
   weight_to_beat = shown.first()?.likelihood else 0
   likelier = guesses_for(heard, store.without_list())
-    .filter(guess => not list.notes.has(guess.code) and guess.likelihood > weight_to_beat)
+    .filter(guess => not list.has(guess.code) and guess.likelihood > weight_to_beat)
   newest = likelier.max_by(guess => guess.order.date.day_number()) else return false
   not store.lists_order_after(newest.order.date)
 }

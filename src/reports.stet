@@ -31,9 +31,7 @@ spec fn guess_line_start(rank: Int, guess: Guess) -> [u8] {
 }
 
 spec fn note_text(order: Order, store: Store) -> [u8] {
-  if store.orders is some(list)
-      and list.notes.get(codes.encode(order)) is some(note)
-      and note.size > 0 {
+  if store.list is some(list) and list.note_for(codes.encode(order)) is some(note) {
     " [" + printable(note).bytes + "]"
   } else {
     ""

@@ -42,7 +42,7 @@ fn store_with(list: [Listed]) -> Store {
     since: date("2026-12-25"),
     today: date("2027-01-20"),
     warehouses: stores.parse_warehouses("1-25") else panic("that's a valid list"),
-    orders: order_lists.parse(contents),
+    list: order_lists.parse(contents),
   }
 }
 

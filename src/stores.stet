@@ -3,7 +3,7 @@ import time { Date }
 import ./codes { Order, Warehouse }
 import ./order_lists { OrderList }
 
-pub data Store { since: Date, today: Date, warehouses: List<Warehouse>, orders: OrderList? = none }
+pub data Store { since: Date, today: Date, warehouses: List<Warehouse>, list: OrderList? = none }
 
 pub type Objection = too_early | in_the_future | unknown_warehouse | unlisted
 
@@ -15,7 +15,7 @@ pub fn Store.objection_to(self, order: Order) -> Objection? {
   if order.date.is_before(@since) { return :too_early }
   if order.date.is_after(@today) { return :in_the_future }
   if not @warehouses.has(order.warehouse) { return :unknown_warehouse }
-  if @orders is some(list) and not list.notes.has(codes.encode(order)) { return :unlisted }
+  if @list is some(list) and not list.has(codes.encode(order)) { return :unlisted }
   none
 }
 
@@ -26,12 +26,11 @@ pub spec fn is_possible(store: Store, order: Order) -> Bool {
 
 // The order is possible, and if there's a list, it's listed.
 pub spec fn accepts(store: Store, order: Order) -> Bool {
-  is_possible(store, order)
-    and if store.orders is some(list) { list.notes.has(codes.encode(order)) }
+  is_possible(store, order) and if store.list is some(list) { list.has(codes.encode(order)) }
 }
 
 pub fn Store.without_list(self) -> Store {
-  claim result.orders is none
+  claim result.list is none
   claim every order: Order { is_possible(result, order) == is_possible(self, order) }
 
   Store { since: @since, today: @today, warehouses: @warehouses }
@@ -39,7 +38,7 @@ pub fn Store.without_list(self) -> Store {
 
 // Some listed, possible order has a later date.
 pub spec fn has_order_after(store: Store, date: Date) -> Bool {
-  store.orders is some(list) and any code, _ in list.notes {
+  store.list is some(list) and any code in list.codes() {
     codes.decode(code) is some(order)
       and is_possible(store, order)
       and order.date.day_number() > date.day_number()
@@ -49,24 +48,21 @@ pub spec fn has_order_after(store: Store, date: Date) -> Bool {
 pub fn Store.lists_order_after(self, date: Date) -> Bool {
   claim result == has_order_after(self, date)
 
-  list = @orders else return false
-  prove every code, _ in list.notes {
+  list = @list else return false
+  prove every code in list.codes() {
     if codes.decode(code) is some(order) { codes.encode(order) == code }
   } by {
     codes.decoded_order_encodes_back(code)
   }
 
-  list.notes.any(
-    (code, _) => codes.decode(code) is some(order)
+  list.any_code(
+    code => codes.decode(code) is some(order)
       and order.date.is_after(date)
       and @objection_to(order) is none
   )
 }
 
-pub fn Store.note_for(self, order: Order) -> Text? {
-  note = try (try @orders).notes.get(codes.encode(order))
-  if note.is_empty() { none } else { note }
-}
+pub fn Store.note_for(self, order: Order) -> Text? { (try @list).note_for(codes.encode(order)) }
 
 // Reads a list of numbers and ranges, such as "1-4,7".
 pub fn parse_warehouses(text: Str) -> List<Warehouse>? {

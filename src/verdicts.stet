@@ -38,7 +38,7 @@ pub fn judge(heard: [u8], store: Store) -> Verdict {
   claim if result is :fails_check(guesses, _, _) { repairs.is_complete(guesses, heard, store) }
 
   // With a list, nothing but an order that's one slip away can hide one that's further.
-  claim if result is :fails_check(guesses, _, _) and store.orders is not none {
+  claim if result is :fails_check(guesses, _, _) and store.list is not none {
     repairs.has_order_one_slip_from(heard, store)
       or repairs.is_widely_complete(guesses, heard, store)
   }
@@ -47,7 +47,7 @@ pub fn judge(heard: [u8], store: Store) -> Verdict {
   // order on it is one slip away.
   claim if result is :fails_check(guesses, asked, _) {
     if codes.as_code(heard) is some(whole)
-        and (store.orders is none or repairs.has_order_one_slip_from(heard, store)) {
+        and (store.list is none or repairs.has_order_one_slip_from(heard, store)) {
       guesses == repairs.guesses_for(whole, store)
         and asked == repairs.position_to_ask(whole, guesses)
     } else {
@@ -73,7 +73,7 @@ pub fn judge(heard: [u8], store: Store) -> Verdict {
 
 fn repair(heard: Code, store: Store) -> Verdict {
   likely = repairs.guesses_for(heard, store)
-  if store.orders is not none and not likely.any(guess => guess.slip.is_single()) {
+  if store.list is not none and not likely.any(guess => guess.slip.is_single()) {
     return repair_from_list(heard, store)
   }
 
@@ -101,7 +101,7 @@ pub proof fn real_code_is_guessed(order: Order, heard: Code, store: Store) {
 
 // With a list, nor does a dropped or an extra character.
 pub proof fn miscounted_code_is_guessed(order: Order, heard: [u8], store: Store) {
-  require store.orders is some(list) and list.notes.has(codes.encode(order))
+  require store.list is some(list) and list.has(codes.encode(order))
   require stores.is_possible(store, order)
   require slips.is_dropped_or_extra(heard, codes.encode(order))
 
@@ -111,7 +111,7 @@ pub proof fn miscounted_code_is_guessed(order: Order, heard: [u8], store: Store)
 
 // Nor do two slips, unless another order on the list is just one slip away.
 pub proof fn twice_garbled_code_is_guessed(order: Order, heard: Code, store: Store) {
-  require store.orders is not none and stores.accepts(store, order)
+  require store.list is not none and stores.accepts(store, order)
   require slips.is_two_slips(heard, codes.encode(order))
   require not repairs.has_order_one_slip_from(heard, store)
 
@@ -132,7 +132,7 @@ pub proof fn new_order_brings_warning(
 ) {
   spec real = codes.encode(order)
 
-  require store.orders is some(list) and not list.notes.has(real)
+  require store.list is some(list) and not list.has(real)
   require stores.is_possible(store, order) and not stores.has_order_after(store, order.date)
   require slips.is_one_slip(heard, real) and slips.between(heard, real) == slip
   require verdict == judge(heard, store)
@@ -156,7 +156,7 @@ pub proof fn new_order_brings_warning(
 
 // With a list, an agent is never sent to an order that nobody placed.
 pub proof fn unlisted_code_is_never_named(unlisted: Code, heard: [u8], store: Store) {
-  require store.orders is some(list) and not list.notes.has(unlisted)
+  require store.list is some(list) and not list.has(unlisted)
 
   claim if judge(heard, store) is :valid(_) { unlisted != heard }
   claim if judge(heard, store) is :fails_check(guesses, _, _) {
