@@ -177,7 +177,7 @@ fn explain(store: Store, said: Str, is_brief: Bool) -> u8 {
   report = reports.describe(heard, verdict, store)
   if is_brief {
     answer = reports.describe_briefly(verdict)
-    if answer is none or verdict.may_be_newer_than_list() { io.print_error(report[0]) }
+    if answer is none or verdict.has_warning() { io.print_error(report[0]) }
     if answer is some(line) { Console.print(line) }
   } else {
     print_lines(report)

@@ -133,28 +133,6 @@ proof fn accepted_code_is_listed(code: Code, store: Store) {
   codes.decoded_order_encodes_back(code)
 }
 
-// This guess is likelier than any that's shown, and the list may only lack it because it was
-// exported too early.
-pub spec fn calls_for_warning(guess: Guess, shown: [Guess], store: Store) -> Bool {
-  store.list is some(list)
-    and not list.has(guess.code)
-    and not stores.has_order_after(store, guess.order.date)
-    and (shown.is_empty() or guess.likelihood > shown[0].likelihood)
-}
-
-pub fn may_be_newer_than_list(heard: Code, shown: [Guess], store: Store) -> Bool {
-  claim result == any guess in guesses_for(heard, store.without_list()) {
-    calls_for_warning(guess, shown, store)
-  }
-
-  list = store.list else return false
-  weight_to_beat = shown.first()?.likelihood else 0
-  likelier = guesses_for(heard, store.without_list())
-    .filter(guess => not list.has(guess.code) and guess.likelihood > weight_to_beat)
-  newest = likelier.max_by(guess => guess.order.date.day_number()) else return false
-  not store.lists_order_after(newest.order.date)
-}
-
 fn ranked(guesses: [Guess]) -> List<Guess> {
   claim is_ranked(result) and is_permutation(result, guesses)
 

@@ -36,32 +36,6 @@ pub fn Store.without_list(self) -> Store {
   Store { since: @since, today: @today, warehouses: @warehouses }
 }
 
-// Some listed, possible order has a later date.
-pub spec fn has_order_after(store: Store, date: Date) -> Bool {
-  store.list is some(list) and any code in list.codes() {
-    codes.decode(code) is some(order)
-      and is_possible(store, order)
-      and order.date.day_number() > date.day_number()
-  }
-}
-
-pub fn Store.lists_order_after(self, date: Date) -> Bool {
-  claim result == has_order_after(self, date)
-
-  list = @list else return false
-  prove every code in list.codes() {
-    if codes.decode(code) is some(order) { codes.encode(order) == code }
-  } by {
-    codes.decoded_order_encodes_back(code)
-  }
-
-  list.any_code(
-    code => codes.decode(code) is some(order)
-      and order.date.is_after(date)
-      and @objection_to(order) is none
-  )
-}
-
 pub fn Store.note_for(self, order: Order) -> Text? { (try @list).note_for(codes.encode(order)) }
 
 // Reads a list of numbers and ranges, such as "1-4,7".

@@ -3,6 +3,7 @@ import ./codes { Code, Order, Position }
 import ./repairs { Guess }
 import ./slips { Slip }
 import ./stores { Objection, Store }
+import ./warnings
 
 pub type Verdict =
   | valid(Order)
@@ -10,8 +11,7 @@ pub type Verdict =
   // It may have the wrong size.
   | fails_check(guesses: List<Guess>, asked: Position?, may_be_newer: Bool)
 
-// The order may be missing from the list because it was placed after the list was exported.
-pub fn Verdict.may_be_newer_than_list(self) -> Bool { self is :fails_check(_, _, true) }
+pub fn Verdict.has_warning(self) -> Bool { self is :fails_check(_, _, true) }
 
 pub fn judge(heard: [u8], store: Store) -> Verdict {
   claim never panics  // A panic would get past all the other claims.
@@ -60,7 +60,7 @@ pub fn judge(heard: [u8], store: Store) -> Verdict {
     may_be_newer
       == (codes.as_code(heard) is some(whole)
         and any guess in repairs.guesses_for(whole, store.without_list()) {
-          repairs.calls_for_warning(guess, guesses, store)
+          warnings.calls_for_warning(guess, guesses, store)
         })
   }
 
@@ -77,14 +77,14 @@ fn repair(heard: Code, store: Store) -> Verdict {
     return repair_from_list(heard, store)
   }
 
-  may_be_newer = repairs.may_be_newer_than_list(heard, likely, store)
+  may_be_newer = warnings.may_be_newer_than_list(heard, likely, store)
   :fails_check(likely, repairs.position_to_ask(heard, likely), may_be_newer)
 }
 
 fn repair_from_list(heard: [u8], store: Store) -> Verdict {
   wider = repairs.wider_guesses_for(heard, store)
   may_be_newer =
-    codes.as_code(heard) is some(whole) and repairs.may_be_newer_than_list(whole, wider, store)
+    codes.as_code(heard) is some(whole) and warnings.may_be_newer_than_list(whole, wider, store)
   :fails_check(wider, repairs.first_deciding_position(heard, wider), may_be_newer)
 }
 
@@ -133,7 +133,7 @@ pub proof fn new_order_brings_warning(
   spec real = codes.encode(order)
 
   require store.list is some(list) and not list.has(real)
-  require stores.is_possible(store, order) and not stores.has_order_after(store, order.date)
+  require stores.is_possible(store, order) and not warnings.has_order_after(store, order.date)
   require slips.is_one_slip(heard, real) and slips.between(heard, real) == slip
   require verdict == judge(heard, store)
   require repairs.guesses_for(heard, store.without_list()) returns _  // `judge` makes this call.
@@ -149,7 +149,7 @@ pub proof fn new_order_brings_warning(
 
   if verdict is :fails_check(guesses, _, false) and codes.as_code(heard) is some(whole) {
     prove every guess in repairs.guesses_for(whole, store.without_list()) {
-      not repairs.calls_for_warning(guess, guesses, store)
+      not warnings.calls_for_warning(guess, guesses, store)
     }
   }
 }
