@@ -66,7 +66,7 @@ spec fn is_newer(one: Order, other: Order) -> Bool {
 pub fn guesses_for(heard: Code, store: Store) -> List<Guess> {
   claim every guess in result { may_be_offered(guess, store) }
   claim every guess in result { slips.explains(guess.slip, heard, guess.code) }
-  claim every guess in result { changes_at_most_two(guess.slip) }
+  claim every guess in result { slips.changes_at_most_two(guess.slip) }
   claim every guess in result {
     guess.slip.is_single() == slips.is_one_slip(heard, guess.code)
   }
@@ -139,87 +139,6 @@ fn ranked(guesses: [Guess]) -> List<Guess> {
   guesses.sorted_by(
     guess => (-guess.likelihood, -guess.order.date.day_number(), -guess.order.sequence)
   )
-}
-
-// Of the positions that the best guess changes, this picks the one that the guesses doubt most. Any
-// two guesses differ in three places, so no other has the best one's character there, and the
-// answer either singles the best guess out or rules it out.
-pub fn position_to_ask(heard: Code, guesses: [Guess]) -> Position? {
-  claim if result is some(at) { guesses.first() is some(best) and best.code[at] != heard[at] }
-  claim if guesses.first() is some(best) and best.code != heard { result is not none }
-
-  best = try guesses.first()
-  slips.differences(heard, best.code).min_by(at => -doubt_about(at, heard, guesses))
-}
-
-pub proof fn question_singles_out_best(heard: Code, store: Store, rival: Guess) {
-  spec guesses = guesses_for(heard, store)
-
-  require guesses.has(rival) and rival.code != guesses[0].code
-
-  claim position_to_ask(heard, guesses) is some(asked)
-    and rival.code[asked] != guesses[0].code[asked]
-
-  best = guesses[0]
-  slips.slip_changes_code(best.slip, heard, best.code)  // So there's a position to ask about.
-  prove every at in 0..code_size {
-    if best.code[at] != heard[at] { rival.code[at] != best.code[at] }
-  } by {
-    share_no_change(heard, best, rival, at)
-  }
-}
-
-proof fn share_no_change(heard: Code, one: Guess, other: Guess, at: Position) {
-  require codes.passes_check(one.code) and codes.passes_check(other.code) and one.code != other.code
-  require slips.explains(one.slip, heard, one.code) and changes_at_most_two(one.slip)
-  require slips.explains(other.slip, heard, other.code) and changes_at_most_two(other.slip)
-  require one.code[at] != heard[at]
-
-  claim one.code[at] != other.code[at]
-
-  if one.code[at] == other.code[at] {
-    codes.three_places_apart(
-      one.code,
-      other.code,
-      other_position(one.slip, at),
-      other_position(other.slip, at),
-    )
-  }
-}
-
-spec fn changes_at_most_two(slip: Slip) -> Bool {
-  slip is :wrong(_) | :swapped(_, _) | :two_wrong(_, _)
-}
-
-// The slip's other position, if it has two.
-spec fn other_position(slip: Slip, at: Position) -> Position {
-  match slip {
-    :swapped(i, j) | :two_wrong(i, j) => if i == at { j } else { i }
-    else => at
-  }
-}
-
-// The best guess differs here from what was heard, and from every other guess.
-spec fn is_deciding(at: Int, heard: [u8], guesses: [Guess]) -> Bool {
-  guesses.first() is some(best)
-    and (at >= heard.size or heard[at] != best.code[at])
-    and every rival in guesses[1..] { rival.code[at] != best.code[at] }
-}
-
-// Wider guesses may share a change, so this picks the first one that only the best guess makes.
-pub fn first_deciding_position(heard: [u8], guesses: [Guess]) -> Position? {
-  claim if result is some(first) { is_deciding(first, heard, guesses) }
-  claim every at in 0..code_size {
-    if is_deciding(at, heard, guesses) { result is some(first) and first <= at }
-  }
-
-  best = try guesses.first()
-  slips.differences(heard, best.code)
-    .first_where(at => guesses[1..].all(rival => rival.code[at] != best.code[at]))
-}
-
-fn doubt_about(at: Position, heard: Code, guesses: [Guess]) -> i128 {
-  guesses.sum(guess => i128(if guess.code[at] == heard[at] { 0 } else { guess.likelihood }))
 }
 
 fn guess_of(code: Code, slip: Slip, heard: [u8], store: Store) -> Guess? {

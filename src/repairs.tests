@@ -1,8 +1,9 @@
 import time { Date }
 import ./alphabet { Digit }
 import ./codes { Position, Sequence, Warehouse }
-import ./helpers { code, date, hearable }
+import ./helpers { code, code_of, date, hearable, widest_store }
 import ./model
+import ./questions
 
 type Day = Int where 0 <= it <= 29_790
 type Pick = Int where 0 <= it < 36  // An index into `hearable`.
@@ -13,12 +14,6 @@ data Sample { day: Day, warehouse: Warehouse, sequence: Sequence }
 fn Sample.code(self) -> Code {
   day = Date.from_day_number(codes.first_date.day_number() + @day)
   codes.encode(Order { date: day, warehouse: @warehouse, sequence: @sequence })
-}
-
-// Every order is possible here, so no rival guess is ruled out.
-fn widest_store() -> Store {
-  warehouses = stores.parse_warehouses("0-30") else panic("that's a valid list")
-  Store { since: codes.first_date, today: codes.last_date, warehouses }
 }
 
 // The guesses that suppose just one wrong character or one swap.
@@ -73,17 +68,13 @@ test "an impossible order isn't offered" {
   }
 }
 
-fn code_of(digits: [Digit; 9]) -> Code {
-  code(digits.map(digit => "{Char(alphabet.character_of(digit))}").join(""))
-}
-
 fn expect_guesses_match_model(heard: Code) {
   guesses = guesses_for(heard, widest_store())
   expected = model.repairs_of(heard)
   expect Map.of(guesses, guess => (guess.code, guess.likelihood)) == expected
   expect guesses.size == expected.size
   expect guesses.map(guess => guess.likelihood).reversed().is_sorted()
-  if position_to_ask(heard, guesses) is some(asked) {
+  if questions.position_for_usual_guesses(heard, guesses) is some(asked) {
     for at in 0..9 {
       if guesses[0].code[at] != heard[at] {
         expect model.doubt(asked, heard, expected) >= model.doubt(at, heard, expected)
@@ -112,24 +103,6 @@ test "the guesses match the model after a swap, even of two confusable character
   at = each(0..8)
   heard.swap(at, at + 1)
   expect_guesses_match_model(heard)
-}
-
-test "the question tells the best guess from all the others" (digits: [Digit; 9]) {
-  heard = code_of(digits)
-  guesses = guesses_for(heard, widest_store())
-  if position_to_ask(heard, guesses) is some(at) {
-    expect guesses.count(guess => guess.code[at] == guesses[0].code[at]) == 1
-  } else {
-    expect guesses.is_empty()
-  }
-}
-
-test "the question is about the position that most guesses doubt" {
-  // Every guess changes the missed character, even if the best one changes another too.
-  var heard = code("2MN-318-TK?")
-  heard[1] = alphabet.character_of(each(0..31))
-  guesses = guesses_for(heard, widest_store())
-  if guesses.size > 1 { expect position_to_ask(heard, guesses) == 8 }
 }
 
 test "in a tie on one date, the higher sequence number comes first" {

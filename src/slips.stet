@@ -162,6 +162,10 @@ pub spec fn is_dropped_or_extra(heard: [u8], meant: Code) -> Bool {
   }
 }
 
+pub spec fn changes_at_most_two(slip: Slip) -> Bool {
+  slip is :wrong(_) | :swapped(_, _) | :two_wrong(_, _)
+}
+
 // This slip is the whole difference between the codes.
 pub spec fn explains(slip: Slip, heard: [u8], meant: Code) -> Bool {
   match slip {

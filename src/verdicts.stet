@@ -1,5 +1,6 @@
 // Decides what to make of a code that was heard.
 import ./codes { Code, Order, Position }
+import ./questions
 import ./repairs { Guess }
 import ./slips { Slip }
 import ./stores { Objection, Store }
@@ -49,10 +50,10 @@ pub fn judge(heard: [u8], store: Store) -> Verdict {
     if codes.as_code(heard) is some(whole)
         and (store.list is none or repairs.has_order_one_slip_from(heard, store)) {
       guesses == repairs.guesses_for(whole, store)
-        and asked == repairs.position_to_ask(whole, guesses)
+        and asked == questions.position_for_usual_guesses(whole, guesses)
     } else {
       guesses == repairs.wider_guesses_for(heard, store)
-        and asked == repairs.first_deciding_position(heard, guesses)
+        and asked == questions.position_for_wider_guesses(heard, guesses)
     }
   }
 
@@ -78,14 +79,14 @@ fn repair(heard: Code, store: Store) -> Verdict {
   }
 
   may_be_newer = warnings.may_be_newer_than_list(heard, likely, store)
-  :fails_check(likely, repairs.position_to_ask(heard, likely), may_be_newer)
+  :fails_check(likely, questions.position_for_usual_guesses(heard, likely), may_be_newer)
 }
 
 fn repair_from_list(heard: [u8], store: Store) -> Verdict {
   wider = repairs.wider_guesses_for(heard, store)
   may_be_newer =
     codes.as_code(heard) is some(whole) and warnings.may_be_newer_than_list(whole, wider, store)
-  :fails_check(wider, repairs.first_deciding_position(heard, wider), may_be_newer)
+  :fails_check(wider, questions.position_for_wider_guesses(heard, wider), may_be_newer)
 }
 
 // One slip never costs a customer their order, or passes for someone else's.
