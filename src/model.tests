@@ -1,4 +1,4 @@
-// A slow, plain account of which slips are plausible and how likely they are. It calls none of the
+// A slow, plain account of which slips get a guess and how likely they are. It calls none of the
 // program's functions and reads none of its tables, so that one mistake can't change both.
 import ./codes { Code }
 
@@ -54,8 +54,8 @@ pub fn chance(heard: u8, meant: u8) -> Int {
   if faintly.has(meant) { 30 } else { 1 }
 }
 
-// Returns none if no plausible slip turns one code into the other.
-pub fn likelihood(heard: Code, meant: Code) -> Int? {
+// Returns none unless a usual guess could turn one code into the other.
+pub fn usual_likelihood(heard: Code, meant: Code) -> Int? {
   for at in 0..8 {
     var swapped = copy heard
     swapped.swap(at, at + 1)
@@ -87,7 +87,7 @@ pub fn passes_check(code: Code) -> Bool {
 }
 
 // Tries every two characters in every two places, and returns each repair with its likelihood.
-pub fn repairs_of(heard: Code) -> Map<Code, Int> {
+pub fn usual_repairs_of(heard: Code) -> Map<Code, Int> {
   var found = Map<Code, Int>()
   for i in 0..9 {
     for j in 0..i {
@@ -95,7 +95,7 @@ pub fn repairs_of(heard: Code) -> Map<Code, Int> {
       for pair in 0..31 * 31 {
         meant[i] = alphabet[pair / 31]
         meant[j] = alphabet[pair % 31]
-        if passes_check(meant) and likelihood(heard, meant) is some(weight) {
+        if passes_check(meant) and usual_likelihood(heard, meant) is some(weight) {
           found[meant] = weight
         }
       }
@@ -115,7 +115,8 @@ pub fn doubt(at: Int, heard: [u8], repairs: Map<Code, Int>) -> Int {
   total
 }
 
-// One way to get from what was heard to a code. A whole account is weighed as in `likelihood`.
+// One way to get from what was heard to a code. A whole account is weighed as in
+// `usual_likelihood`.
 pub data Account { weight: Int, words: Text, slip_count: Int = 1 }
 
 // One slip, which covers the positions from `start` up to `end`.

@@ -1,4 +1,8 @@
-// Finds the codes that a customer may have meant.
+// Guesses at the code that a customer meant, and ranks the guesses. There are two kinds:
+// - A usual guess supposes one wrong character, one swap, or two confusable or missed characters.
+//   The check narrows these down, so they need no list of orders.
+// - A wider guess supposes any two slips, or a dropped or an extra character. Too many such codes
+//   pass the check, so they're only looked for in the list.
 import ./alphabet
 import ./codes { Code, Order, Position, code_size }
 import ./slips { Slip }
@@ -15,7 +19,7 @@ pub spec fn may_be_offered(guess: Guess, store: Store) -> Bool {
 }
 
 // Every accepted order whose code is one slip from what was heard has a guess.
-pub spec fn is_complete(guesses: [Guess], heard: [u8], store: Store) -> Bool {
+pub spec fn covers_single_slips(guesses: [Guess], heard: [u8], store: Store) -> Bool {
   every real: Code {
     if slips.is_one_slip(heard, real) and names_accepted_order(real, store) {
       any guess in guesses { guess.code == real }
@@ -24,10 +28,9 @@ pub spec fn is_complete(guesses: [Guess], heard: [u8], store: Store) -> Bool {
 }
 
 // The same, for those that are two slips away, or a dropped or an extra character.
-pub spec fn is_widely_complete(guesses: [Guess], heard: [u8], store: Store) -> Bool {
+pub spec fn covers_wider_slips(guesses: [Guess], heard: [u8], store: Store) -> Bool {
   every real: Code {
-    if (slips.is_two_slips(heard, real) or slips.is_dropped_or_extra(heard, real))
-        and names_accepted_order(real, store) {
+    if slips.is_wider_slip(heard, real) and names_accepted_order(real, store) {
       any guess in guesses { guess.code == real }
     }
   }
@@ -63,7 +66,7 @@ spec fn is_newer(one: Order, other: Order) -> Bool {
   one.date.is_after(other.date) or (one.date == other.date and one.sequence > other.sequence)
 }
 
-pub fn guesses_for(heard: Code, store: Store) -> List<Guess> {
+pub fn usual_guesses_for(heard: Code, store: Store) -> List<Guess> {
   claim every guess in result { may_be_offered(guess, store) }
   claim every guess in result { slips.explains(guess.slip, heard, guess.code) }
   claim every guess in result { slips.changes_at_most_two(guess.slip) }
@@ -72,16 +75,16 @@ pub fn guesses_for(heard: Code, store: Store) -> List<Guess> {
   }
 
   claim every guess in result {
-    slips.between(heard, guess.code) == guess.slip
+    slips.usual_between(heard, guess.code) == guess.slip
       and guess.likelihood == guess.slip.likelihood(heard, guess.code)
   }
 
-  claim is_complete(result, heard, store)
+  claim covers_single_slips(result, heard, store)
   claim is_ranked(result)
 
   ranked(
-    passing_codes_near(heard)
-      .filter_map(code => guess_of(code, try slips.between(heard, code), heard, store))
+    usual_candidates(heard)
+      .filter_map(code => guess_of(code, try slips.usual_between(heard, code), heard, store))
   )
 }
 
@@ -92,14 +95,14 @@ pub fn wider_guesses_for(heard: [u8], store: Store) -> List<Guess> {
   claim if store.list is none {
     result.is_empty()
   } else {
-    is_widely_complete(result, heard, store)
+    covers_wider_slips(result, heard, store)
   }
 
   claim is_ranked(result)
 
   list = store.list else return []
   guesses = list.codes().filter_map(code => wider_guess_of(code, heard, store))
-  prove is_widely_complete(guesses, heard, store) by {
+  prove covers_wider_slips(guesses, heard, store) by {
     prove every real: Code {
       if names_accepted_order(real, store) { list.codes().has(real) }
     } by {
@@ -107,8 +110,8 @@ pub fn wider_guesses_for(heard: [u8], store: Store) -> List<Guess> {
     }
   }
 
-  // Orders from two warehouses can tie in every way. As in `guesses_for`, the one with the earlier
-  // change then comes first, wherever it is in the list.
+  // Orders from two warehouses can tie in every way. As in `usual_guesses_for`, the one with the
+  // earlier change then comes first, wherever it is in the list.
   ranked(guesses.sorted_by(guess => slips.differences(heard, guess.code)))
 }
 
@@ -117,8 +120,7 @@ fn wider_guess_of(code: Code, heard: [u8], store: Store) -> Guess? {
     guess.code == code and may_be_offered(guess, store) and slips.explains(guess.slip, heard, code)
   }
 
-  claim if (slips.is_two_slips(heard, code) or slips.is_dropped_or_extra(heard, code))
-      and names_accepted_order(code, store) {
+  claim if slips.is_wider_slip(heard, code) and names_accepted_order(code, store) {
     result is not none
   }
 
@@ -155,7 +157,7 @@ fn guess_of(code: Code, slip: Slip, heard: [u8], store: Store) -> Guess? {
 }
 
 // A swap of M and N is also two confusable characters, so a Set removes the repeats.
-fn passing_codes_near(heard: Code) -> List<Code> {
+fn usual_candidates(heard: Code) -> List<Code> {
   claim every real: Code {
     if slips.is_one_slip(heard, real) and codes.passes_check(real) { result.has(real) }
   }

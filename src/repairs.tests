@@ -18,7 +18,7 @@ fn Sample.code(self) -> Code {
 
 // The guesses that suppose just one wrong character or one swap.
 fn single_slip_guesses(heard: Code) -> List<Code> {
-  guesses_for(heard, widest_store())
+  usual_guesses_for(heard, widest_store())
     .filter(guess => guess.slip.is_single())
     .map(guess => guess.code)
 }
@@ -52,25 +52,25 @@ test "two missed characters are filled in" (sample: Sample, i: Position, j: Posi
   var heard = sample.code()
   heard[i] = '?'
   heard[j] = '?'
-  expect guesses_for(heard, widest_store())[0].code == sample.code()
+  expect usual_guesses_for(heard, widest_store())[0].code == sample.code()
 }
 
 test "an impossible order isn't offered" {
   heard = code("2MN-318-TKD")
   store = widest_store()
-  expect guesses_for(heard, store)[0].code == code("2MN-318-TKB")
+  expect usual_guesses_for(heard, store)[0].code == code("2MN-318-TKB")
   for narrower in [
     Store { ..store, today: date("2027-01-06") },
     Store { ..store, since: date("2027-01-08") },
     Store { ..store, warehouses: [2, 4] },
   ] {
-    expect guesses_for(heard, narrower).all(guess => guess.code != code("2MN-318-TKB"))
+    expect usual_guesses_for(heard, narrower).all(guess => guess.code != code("2MN-318-TKB"))
   }
 }
 
 fn expect_guesses_match_model(heard: Code) {
-  guesses = guesses_for(heard, widest_store())
-  expected = model.repairs_of(heard)
+  guesses = usual_guesses_for(heard, widest_store())
+  expected = model.usual_repairs_of(heard)
   expect Map.of(guesses, guess => (guess.code, guess.likelihood)) == expected
   expect guesses.size == expected.size
   expect guesses.map(guess => guess.likelihood).reversed().is_sorted()
@@ -83,12 +83,12 @@ fn expect_guesses_match_model(heard: Code) {
   }
 }
 
-test "every plausible code is offered once, likeliest first" (digits: [Digit; 9]) {
+test "every usual guess is offered once, likeliest first" (digits: [Digit; 9]) {
   set_time_limit(120s)
   expect_guesses_match_model(code_of(digits))
 }
 
-test "the guesses match the model after any two changes to a real code" (
+test "the usual guesses match the model after any two changes to a real code" (
   sample: Sample,
   changes: [(Position, Pick); 2],
 ) {
@@ -98,7 +98,7 @@ test "the guesses match the model after any two changes to a real code" (
   expect_guesses_match_model(heard)
 }
 
-test "the guesses match the model after a swap, even of two confusable characters" {
+test "the usual guesses match the model after a swap, even of two confusable characters" {
   var heard = code("2MN-318-TKB")
   at = each(0..8)
   heard.swap(at, at + 1)
@@ -106,7 +106,8 @@ test "the guesses match the model after a swap, even of two confusable character
 }
 
 test "in a tie on one date, the higher sequence number comes first" {
-  guesses = guesses_for(code("2MN-38Z-3EZ"), Store { ..widest_store(), today: date("2027-01-07") })
+  guesses =
+    usual_guesses_for(code("2MN-38Z-3EZ"), Store { ..widest_store(), today: date("2027-01-07") })
   expect guesses.map(guess => guess.order.sequence) == [8466, 8094]
   expect guesses[0].likelihood == guesses[1].likelihood
   expect guesses[0].order.date == guesses[1].order.date

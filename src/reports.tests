@@ -70,7 +70,7 @@ fn changed(heard: [u8], meant: Code) -> List<Position> {
 fn expected_heading(heard: [u8], list: [Listed], best_weight: Int) -> Text {
   whole =
     codes.as_code(heard) else return "INVALID {grouped(heard)}: has {heard.size} characters, not 9"
-  may_be_newer = model.repairs_of(whole).any(
+  may_be_newer = model.usual_repairs_of(whole).any(
     (meant, weight) => codes.decode(meant) is some(order)
       and is_possible(order)
       and not list.any(listed => listed.code == meant)
@@ -85,11 +85,11 @@ fn expected_lines(heard: [u8], list: [Listed]) -> List<Text> {
   candidates = ranked_candidates(heard, list)
   has_single_slip =
     heard.size == 9 and candidates.any(candidate => candidate.account.slip_count == 1)
-  likely = candidates.filter(
+  usual = candidates.filter(
     candidate => codes.as_code(heard) is some(whole)
-      and model.likelihood(whole, candidate.listed.code) is not none
+      and model.usual_likelihood(whole, candidate.listed.code) is not none
   )
-  offered = if has_single_slip { likely } else { candidates }
+  offered = if has_single_slip { usual } else { candidates }
   var lines: List<Text> = [expected_heading(heard, list, offered.first()?.account.weight else 0)]
   best = offered.first()?.listed.code else return lines + ["Ask for the whole code again."]
 

@@ -64,10 +64,10 @@ pub fn Slip.likelihood(self, heard: [u8], meant: Code) -> Int {
   }
 }
 
-// Returns the slip that would turn one code into the other, or none if there's no plausible one.
-// Changing any two places can make any code pass the check, so two wrong characters only count if
-// both are confusable.
-pub fn between(heard: Code, meant: Code) -> Slip? {
+// Returns the slip that a usual guess would suppose, or none if no such slip fits. Changing any two
+// places can make any code pass the check, so two wrong characters only count if both are
+// confusable.
+pub fn usual_between(heard: Code, meant: Code) -> Slip? {
   claim is_one_slip(heard, meant) == (result is some(slip) and slip.is_single())
   claim if result is some(slip) { explains(slip, heard, meant) }
 
@@ -80,9 +80,9 @@ pub fn between(heard: Code, meant: Code) -> Slip? {
   }
 }
 
-// Returns a slip that's only worth a guess if the code is known to be a real order's.
+// Returns the slip that a wider guess would suppose, or none if no such slip fits.
 pub fn wider_between(heard: [u8], meant: Code) -> Slip? {
-  claim if is_two_slips(heard, meant) or is_dropped_or_extra(heard, meant) { result is not none }
+  claim if is_wider_slip(heard, meant) { result is not none }
   claim if result is some(slip) { explains(slip, heard, meant) }
 
   if codes.as_code(heard) is some(code) { return two_between(code, meant) }
@@ -147,6 +147,10 @@ pub spec fn is_one_slip(heard: [u8], meant: Code) -> Bool {
   any at in 0..code_size {
     is_wrong_at(heard, meant, at) or is_swapped_at(heard, meant, at)
   }
+}
+
+pub spec fn is_wider_slip(heard: [u8], meant: Code) -> Bool {
+  is_two_slips(heard, meant) or is_dropped_or_extra(heard, meant)
 }
 
 pub spec fn is_two_slips(heard: [u8], meant: Code) -> Bool {

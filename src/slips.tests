@@ -19,7 +19,7 @@ test "every pair of characters is as confusable as the model says" {
   }
 }
 
-fn slip_in(heard: Str) -> Slip? { between(code(heard), code("2MN-318-TKB")) }
+fn slip_in(heard: Str) -> Slip? { usual_between(code(heard), code("2MN-318-TKB")) }
 
 expect slip_in("2MN-318-TK4") == :wrong(8)
 expect slip_in("2NM-318-TKB") == :swapped(1, 2)
@@ -34,7 +34,7 @@ test "slips are ranked from a common mishearing down to two faint ones" {
     "2MN-E18-TKG",
   ]
   likelihoods = ranked.map(heard => {
-    slip = slip_in(heard) else panic("each one is plausible")
+    slip = slip_in(heard) else panic("each one gets a usual guess")
     slip.likelihood(code(heard), code("2MN-318-TKB"))
   })
 

@@ -36,12 +36,14 @@ pub fn judge(heard: [u8], store: Store) -> Verdict {
   }
 
   claim if result is :fails_check(guesses, _, _) { repairs.is_ranked(guesses) }
-  claim if result is :fails_check(guesses, _, _) { repairs.is_complete(guesses, heard, store) }
+  claim if result is :fails_check(guesses, _, _) {
+    repairs.covers_single_slips(guesses, heard, store)
+  }
 
-  // With a list, nothing but an order that's one slip away can hide one that's further.
+  // With a list, nothing but an order that's one slip away can hide a wider guess.
   claim if result is :fails_check(guesses, _, _) and store.list is not none {
     repairs.has_order_one_slip_from(heard, store)
-      or repairs.is_widely_complete(guesses, heard, store)
+      or repairs.covers_wider_slips(guesses, heard, store)
   }
 
   // The wider guesses, and their kind of question, are used just when there's a list and no
@@ -49,7 +51,7 @@ pub fn judge(heard: [u8], store: Store) -> Verdict {
   claim if result is :fails_check(guesses, asked, _) {
     if codes.as_code(heard) is some(whole)
         and (store.list is none or repairs.has_order_one_slip_from(heard, store)) {
-      guesses == repairs.guesses_for(whole, store)
+      guesses == repairs.usual_guesses_for(whole, store)
         and asked == questions.position_for_usual_guesses(whole, guesses)
     } else {
       guesses == repairs.wider_guesses_for(heard, store)
@@ -60,12 +62,12 @@ pub fn judge(heard: [u8], store: Store) -> Verdict {
   claim if result is :fails_check(guesses, _, may_be_newer) {
     may_be_newer
       == (codes.as_code(heard) is some(whole)
-        and any guess in repairs.guesses_for(whole, store.without_list()) {
+        and any guess in repairs.usual_guesses_for(whole, store.without_list()) {
           warnings.calls_for_warning(guess, guesses, store)
         })
   }
 
-  code = codes.as_code(heard) else return repair_from_list(heard, store)
+  code = codes.as_code(heard) else return wider_repair(heard, store)
   order = codes.decode(code) else return repair(code, store)
   proof codes.decoded_order_encodes_back(code)
   if store.objection_to(order) is some(objection) { return :impossible(order, objection) }
@@ -73,16 +75,16 @@ pub fn judge(heard: [u8], store: Store) -> Verdict {
 }
 
 fn repair(heard: Code, store: Store) -> Verdict {
-  likely = repairs.guesses_for(heard, store)
-  if store.list is not none and not likely.any(guess => guess.slip.is_single()) {
-    return repair_from_list(heard, store)
+  usual = repairs.usual_guesses_for(heard, store)
+  if store.list is not none and not usual.any(guess => guess.slip.is_single()) {
+    return wider_repair(heard, store)
   }
 
-  may_be_newer = warnings.may_be_newer_than_list(heard, likely, store)
-  :fails_check(likely, questions.position_for_usual_guesses(heard, likely), may_be_newer)
+  may_be_newer = warnings.may_be_newer_than_list(heard, usual, store)
+  :fails_check(usual, questions.position_for_usual_guesses(heard, usual), may_be_newer)
 }
 
-fn repair_from_list(heard: [u8], store: Store) -> Verdict {
+fn wider_repair(heard: [u8], store: Store) -> Verdict {
   wider = repairs.wider_guesses_for(heard, store)
   may_be_newer =
     codes.as_code(heard) is some(whole) and warnings.may_be_newer_than_list(whole, wider, store)
@@ -135,21 +137,23 @@ pub proof fn new_order_brings_warning(
 
   require store.list is some(list) and not list.has(real)
   require stores.is_possible(store, order) and not warnings.has_order_after(store, order.date)
-  require slips.is_one_slip(heard, real) and slips.between(heard, real) == slip
+  require slips.is_one_slip(heard, real) and slips.usual_between(heard, real) == slip
   require verdict == judge(heard, store)
-  require repairs.guesses_for(heard, store.without_list()) returns _  // `judge` makes this call.
+
+  // `judge` makes this call.
+  require repairs.usual_guesses_for(heard, store.without_list()) returns _
 
   claim verdict is :fails_check(guesses, _, may_be_newer)
     and (may_be_newer
       or (guesses.first() is some(best) and best.likelihood >= slip.likelihood(heard, real)))
 
   slips.one_slip_fails(heard, real)
-  usual = repairs.guesses_for(heard, store.without_list())
+  usual = repairs.usual_guesses_for(heard, store.without_list())
   prove stores.accepts(store.without_list(), order)
   prove any guess in usual { guess.code == real }
 
   if verdict is :fails_check(guesses, _, false) and codes.as_code(heard) is some(whole) {
-    prove every guess in repairs.guesses_for(whole, store.without_list()) {
+    prove every guess in repairs.usual_guesses_for(whole, store.without_list()) {
       not warnings.calls_for_warning(guess, guesses, store)
     }
   }

@@ -23,13 +23,13 @@ pub spec fn has_order_after(store: Store, date: Date) -> Bool {
 }
 
 pub fn may_be_newer_than_list(heard: Code, shown: [Guess], store: Store) -> Bool {
-  claim result == any guess in repairs.guesses_for(heard, store.without_list()) {
+  claim result == any guess in repairs.usual_guesses_for(heard, store.without_list()) {
     calls_for_warning(guess, shown, store)
   }
 
   list = store.list else return false
   weight_to_beat = shown.first()?.likelihood else 0
-  likelier = repairs.guesses_for(heard, store.without_list())
+  likelier = repairs.usual_guesses_for(heard, store.without_list())
     .filter(guess => not list.has(guess.code) and guess.likelihood > weight_to_beat)
   newest = likelier.max_by(guess => guess.order.date.day_number()) else return false
   not lists_order_after(store, newest.order.date)

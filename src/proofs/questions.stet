@@ -2,7 +2,7 @@
 part of questions
 
 pub proof fn question_singles_out_best(heard: Code, store: Store, rival: Guess) {
-  spec guesses = repairs.guesses_for(heard, store)
+  spec guesses = repairs.usual_guesses_for(heard, store)
 
   require guesses.has(rival) and rival.code != guesses[0].code
 
