@@ -142,7 +142,7 @@ fn issue(store: Store, date: Date, warehouse: Warehouse, sequence: Sequence) -> 
 spec fn as_lines(lines: [Text]) -> [u8] { lines.flat_map(line => "{line}\n".bytes) }
 
 fn explain(store: Store, said: Str, is_brief: Bool) -> u8 {
-  claim if speech.hear(said, slack_for(store)) returns code {
+  claim if speech.hear(said, allows_miscount(store)) returns code {
     succeeds
       and io.printed()
         == if not is_brief {
@@ -160,7 +160,7 @@ fn explain(store: Store, said: Str, is_brief: Bool) -> u8 {
   // Standard error is only used to say why there's no brief answer, or to warn about one.
   claim never uses Log except [io.print_error]
   claim if is_brief
-      and speech.hear(said, slack_for(store)) returns code
+      and speech.hear(said, allows_miscount(store)) returns code
       and (reports.describe_briefly(verdicts.judge(code, store)) is none
         or verdicts.judge(code, store) is :fails_check(_, _, true)) {
     io.print_error.calls.size == 1
@@ -169,7 +169,7 @@ fn explain(store: Store, said: Str, is_brief: Bool) -> u8 {
     io.print_error never called
   }
 
-  heard = speech.hear(said, slack_for(store)) catch unclear {
+  heard = speech.hear(said, allows_miscount(store)) catch unclear {
     fail Refusal { message: reports.describe_unclear(unclear) }
   }
 
@@ -187,9 +187,7 @@ fn explain(store: Store, said: Str, is_brief: Bool) -> u8 {
 }
 
 // Only a list of orders can repair a dropped or an extra character.
-fn slack_for(store: Store) -> Size {
-  if store.list is none { 0 } else { 1 }
-}
+fn allows_miscount(store: Store) -> Bool { store.list is not none }
 
 fn print_lines(lines: [Text]) {
   claim io.printed() == as_lines(lines)

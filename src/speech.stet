@@ -17,16 +17,16 @@ pub type Unclear =
 // The text is in capitals.
 type Word { text: Text, follows_pause: Bool }
 
-// `slack` is how many characters too few or too many are let through.
-pub fn hear(said: Str, slack: Size = 0) -> List<u8> {
+// With `allows_miscount`, eight or ten characters are let through as well as nine.
+pub fn hear(said: Str, allows_miscount: Bool = false) -> List<u8> {
   words = words_of(said)
   heard = if is_as_printed(words) {
     words.map(word => word.text).join("")
   } else {
-    transcribe(words, slack)
+    transcribe(words, allows_miscount)
   }
 
-  if not is_code_size(heard.size, slack) { fail Unclear.wrong_size(heard) }
+  if not is_allowed_size(heard.size, allows_miscount) { fail Unclear.wrong_size(heard) }
   heard.bytes.map(zero_for_oh)
 }
 
@@ -53,11 +53,13 @@ fn is_as_printed(words: [Word]) -> Bool {
   words.size == 3 and words.all(word => word.text.size == codes.group_size)
 }
 
-fn is_code_size(size: Int, slack: Size) -> Bool { code_size - slack <= size <= code_size + slack }
+fn is_allowed_size(size: Int, allows_miscount: Bool) -> Bool {
+  if allows_miscount { code_size - 1 <= size <= code_size + 1 } else { size == code_size }
+}
 
-fn transcribe(words: [Word], slack: Size = 0) -> Text {
+fn transcribe(words: [Word], allows_miscount: Bool = false) -> Text {
   typed = words.sum(word => word.text.size)
-  var listener = Listener { words, may_be_all_written: is_code_size(typed, slack) }
+  var listener = Listener { words, may_be_all_written: is_allowed_size(typed, allows_miscount) }
   while not listener.words.is_empty() { listener.hear_phrase() }
   listener.heard
 }

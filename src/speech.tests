@@ -86,17 +86,17 @@ test "only digits, capitals and question marks are ever heard" (last: Char) {
   }
 }
 
-test "slack lets eight or ten characters through, and no other number" {
-  expect hear("2MN-3O8-T?", slack: 1) == "2MN308T?"
-  expect hear("2MN 318 TK double bee", slack: 1) == "2MN318TKBB"
-  expect hear("2MN 30E 8 em", slack: 1) == "2MN30E8M"
-  expect hear("2MN-318-T", slack: 1) fails :wrong_size("2MN318T")
-  expect hear("2MN-318-TKB77", slack: 1) fails :wrong_size("2MN318TKB77")
+test "allowing a miscount lets eight or ten characters through, and no other number" {
+  expect hear("2MN-3O8-T?", allows_miscount: true) == "2MN308T?"
+  expect hear("2MN 318 TK double bee", allows_miscount: true) == "2MN318TKBB"
+  expect hear("2MN 30E 8 em", allows_miscount: true) == "2MN30E8M"
+  expect hear("2MN-318-T", allows_miscount: true) fails :wrong_size("2MN318T")
+  expect hear("2MN-318-TKB77", allows_miscount: true) fails :wrong_size("2MN318TKB77")
 }
 
-test "with slack, an unknown long word is written if eight to ten characters were typed" {
+test "if a miscount is allowed, an unknown long word among eight to ten characters is written" {
   written = each("2MN3-TKBB", "2MN31-TKBB", "2MN318-TKBB")
-  expect hear(written, slack: 1) == written.replace("-", "")
-  expect hear(each("2MN-TKBB", "2MN3188-TKBB"), slack: 1) fails :unknown_word("TKBB")
+  expect hear(written, allows_miscount: true) == written.replace("-", "")
+  expect hear(each("2MN-TKBB", "2MN3188-TKBB"), allows_miscount: true) fails :unknown_word("TKBB")
   expect hear(each("2MN3-TKBB", "2MN318-TKBB")) fails :unknown_word("TKBB")
 }
