@@ -11,8 +11,11 @@ pub const group_size = 3
 pub const first_date = Date { year: 2020, month: 1, day: 1 }
 pub const last_date = Date { year: 2101, month: 7, day: 25 }
 
-// Nine characters as they were written or heard. They may fail the check, or be outside the
+// The characters that the agent heard. There may be eight or ten, and some may be outside the
 // alphabet.
+pub type Heard = [u8]
+
+// A code that's issued, listed or tried as a guess. It may fail the check.
 pub type Code = [u8; code_size]
 pub type Position = Int where 0 <= it < code_size
 
@@ -42,11 +45,11 @@ pub fn encode(order: Order) -> Code {
   characters_of(checksum.with_checks([a, b, c, order.warehouse, d, e, f]))
 }
 
-// Returns none if the code fails the check.
-pub fn decode(code: Code) -> Order? {
-  claim (result is not none) == passes_check(code)
+// Returns none unless there are nine characters, and they pass the check.
+pub fn decode(characters: [u8]) -> Order? {
+  claim (result is not none) == passes_check(characters)
 
-  digits = try digits_of(code)
+  digits = try digits_of(characters)
   if not checksum.is_correct(digits) { return none }
 
   [a, b, c, warehouse, d, e, f, _, _] = digits
@@ -54,12 +57,13 @@ pub fn decode(code: Code) -> Order? {
   Order { date, warehouse, sequence: join(d, e, f) }
 }
 
-pub fn passes_check(code: Code) -> Bool {
+pub fn passes_check(characters: [u8]) -> Bool {
   claim if result {
-    every character in code { alphabet.characters.bytes.has(character) }
+    characters.size == code_size
+      and every character in characters { alphabet.characters.bytes.has(character) }
   }
 
-  digits_of(code) is some(digits) and checksum.is_correct(digits)
+  digits_of(characters) is some(digits) and checksum.is_correct(digits)
 }
 
 fn split(number: ThreeDigits) -> [Digit; 3] {
@@ -80,31 +84,38 @@ fn characters_of(digits: Digits) -> Code {
   code
 }
 
-fn digits_of(code: Code) -> Digits? {
+fn digits_of(characters: [u8]) -> Digits? {
   claim if result is some(digits) {
-    every at in 0..code_size { digit_of(code[at]) == digits[at] }
+    characters.size == code_size
+      and every at in 0..code_size { digit_of(characters[at]) == digits[at] }
   } else {
-    any at in 0..code_size { digit_of(code[at]) is none }
+    characters.size != code_size or any at in 0..code_size { digit_of(characters[at]) is none }
   }
 
+  if characters.size != code_size { return none }
+
   var digits: Digits = [0; code_size]
-  for at in 0..code_size { digits[at] = try digit_of(code[at]) }
+  for at in 0..code_size { digits[at] = try digit_of(characters[at]) }
   digits
 }
 
-pub spec fn with_dashes(code: [u8]) -> [u8] {
-  if code.size == code_size { code[..3] + "-" + code[3..6] + "-" + code[6..] } else { code }
+pub spec fn with_dashes(characters: [u8]) -> [u8] {
+  if characters.size == code_size {
+    characters[..3] + "-" + characters[3..6] + "-" + characters[6..]
+  } else {
+    characters
+  }
 }
 
-// Writes a code in groups of three, as it's shown to people. One with too few or too many
-// characters gets no dashes, since its groups aren't known.
-pub fn grouped(code: [u8]) -> Text {
-  require code.is_ascii()  // `speech.hear` refuses any other character.
+// Writes nine characters in groups of three, as a code is shown to people. Too few or too many get
+// no dashes, since their groups aren't known.
+pub fn grouped(characters: [u8]) -> Text {
+  require characters.is_ascii()  // `speech.hear` refuses any other character.
 
-  claim result == with_dashes(code)
+  claim result == with_dashes(characters)
 
-  text = code.utf8() else panic("ASCII is UTF-8")
-  if code.size == code_size { "{text[..3]}-{text[3..6]}-{text[6..]}" } else { text }
+  text = characters.utf8() else panic("ASCII is UTF-8")
+  if characters.size == code_size { "{text[..3]}-{text[3..6]}-{text[6..]}" } else { text }
 }
 
 // Writes a code with no dashes, as the store's order system takes it.

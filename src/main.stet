@@ -142,17 +142,17 @@ fn issue(store: Store, date: Date, warehouse: Warehouse, sequence: Sequence) -> 
 spec fn as_lines(lines: [Text]) -> [u8] { lines.flat_map(line => "{line}\n".bytes) }
 
 fn explain(store: Store, said: Str, is_brief: Bool) -> u8 {
-  claim if speech.hear(said, allows_miscount(store)) returns code {
+  claim if speech.hear(said, allows_miscount(store)) returns heard {
     succeeds
       and io.printed()
         == if not is_brief {
-          as_lines(reports.describe(code, verdicts.judge(code, store), store))
-        } else if reports.describe_briefly(verdicts.judge(code, store)) is some(answer) {
+          as_lines(reports.describe(heard, verdicts.judge(heard, store), store))
+        } else if reports.describe_briefly(verdicts.judge(heard, store)) is some(answer) {
           answer.bytes + "\n"
         } else {
           ""
         }
-      and result == if verdicts.judge(code, store) is :valid(_) { 0 } else { 1 }
+      and result == if verdicts.judge(heard, store) is :valid(_) { 0 } else { 1 }
   } else {
     fails and io.printed() == ""
   }
@@ -160,11 +160,11 @@ fn explain(store: Store, said: Str, is_brief: Bool) -> u8 {
   // Standard error is only used to say why there's no brief answer, or to warn about one.
   claim never uses Log except [io.print_error]
   claim if is_brief
-      and speech.hear(said, allows_miscount(store)) returns code
-      and (reports.describe_briefly(verdicts.judge(code, store)) is none
-        or verdicts.judge(code, store) is :fails_check(_, _, true)) {
+      and speech.hear(said, allows_miscount(store)) returns heard
+      and (reports.describe_briefly(verdicts.judge(heard, store)) is none
+        or verdicts.judge(heard, store) is :fails_check(_, _, true)) {
     io.print_error.calls.size == 1
-      and io.print_error(reports.describe(code, verdicts.judge(code, store), store)[0]) called
+      and io.print_error(reports.describe(heard, verdicts.judge(heard, store), store)[0]) called
   } else {
     io.print_error never called
   }

@@ -6,13 +6,13 @@
 part repairs/usual, repairs/wider
 
 import ./alphabet
-import ./codes { Code, Order, Position, code_size }
+import ./codes { Code, Heard, Order, Position, code_size }
 import ./slips { Slip }
 import ./stores { Store }
 
 pub data Guess { code: Code, order: Order, slip: Slip, likelihood: Int } where likelihood > 0
 
-fn guess_of(code: Code, slip: Slip, heard: [u8], store: Store) -> Guess? {
+fn guess_of(code: Code, slip: Slip, heard: Heard, store: Store) -> Guess? {
   claim if result is some(guess) { may_be_offered(guess, store) }
   claim if result is some(guess) { guess.code == code and guess.slip == slip }
   claim if result is some(guess) { guess.likelihood == slip.likelihood(heard, code) }
@@ -37,7 +37,7 @@ spec fn names_accepted_order(code: Code, store: Store) -> Bool {
   codes.decode(code) is some(order) and stores.accepts(store, order)
 }
 
-pub spec fn has_order_one_slip_from(heard: [u8], store: Store) -> Bool {
+pub spec fn has_order_one_slip_from(heard: Heard, store: Store) -> Bool {
   any code: Code {
     slips.is_one_slip(heard, code) and names_accepted_order(code, store)
   }

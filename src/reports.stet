@@ -1,6 +1,6 @@
 // The words that the agent reads.
 import time
-import ./codes { Code, Order, Position, code_size, grouped, with_dashes }
+import ./codes { Code, Heard, Order, Position, code_size, grouped, with_dashes }
 import ./proofs/shown_codes
 import ./order_lists { BadLine }
 import ./repairs { Guess }
@@ -15,8 +15,8 @@ spec fn order_text(order: Order) -> [u8] {
   "date " + time.date_text(order.date) + ", warehouse {order.warehouse}, sequence {order.sequence}"
 }
 
-spec fn valid_line(code: [u8], order: Order) -> [u8] {
-  "VALID " + with_dashes(code) + ": " + order_text(order)
+spec fn valid_line(heard: Heard, order: Order) -> [u8] {
+  "VALID " + with_dashes(heard) + ": " + order_text(order)
 }
 
 // What the guess supposes comes after the parenthesis.
@@ -44,7 +44,7 @@ spec fn is_guess_line(line: [u8], rank: Int, guess: Guess, store: Store) -> Bool
 }
 
 // Returns the lines to print.
-pub fn describe(heard: [u8], verdict: Verdict, store: Store) -> List<Text> {
+pub fn describe(heard: Heard, verdict: Verdict, store: Store) -> List<Text> {
   claim result.size > 0
   claim result[0].starts_with(if verdict is :valid(_) { "VALID " } else { "INVALID " })
   claim match verdict {
@@ -111,7 +111,7 @@ pub fn describe_briefly(verdict: Verdict) -> Text? {
   }
 }
 
-fn heading(label: Str, heard: [u8], details: Str) -> Text {
+fn heading(label: Str, heard: Heard, details: Str) -> Text {
   proved require label == "VALID " or label == "INVALID "
   proved require shown_codes.has_no_code_dash(details)
   require heard.size == code_size or not heard.has('-')  // `speech.hear` drops every dash.
@@ -138,7 +138,7 @@ fn describe_failure(size: Size, may_be_newer: Bool) -> Text {
 }
 
 // This is the only place where the full report puts a repaired code into words.
-fn describe_guesses(heard: [u8], guesses: [Guess], store: Store) -> List<Text> {
+fn describe_guesses(heard: Heard, guesses: [Guess], store: Store) -> List<Text> {
   claim result.size == guesses.size
   claim every line in result { line.starts_with("GUESS ") }
   claim every index, guess in guesses { is_guess_line(result[index], index + 1, guess, store) }
@@ -175,7 +175,7 @@ fn printable(note: Str) -> Text {
 }
 
 // People count positions from 1.
-fn describe_slip(heard: [u8], guess: Guess) -> Text {
+fn describe_slip(heard: Heard, guess: Guess) -> Text {
   match guess.slip {
     :wrong(at) => "if {describe_change(heard, guess.code, at)}"
     :swapped(left, _) => "if {describe_swap(left)}"
@@ -193,7 +193,7 @@ fn describe_slip(heard: [u8], guess: Guess) -> Text {
 
 fn describe_swap(left: Position) -> Text { "characters {left + 1} and {left + 2} were swapped" }
 
-fn describe_change(heard: [u8], meant: Code, at: Position) -> Text {
+fn describe_change(heard: Heard, meant: Code, at: Position) -> Text {
   change = "character {at + 1} is {Char(meant[at])}"
   if heard[at] == speech.missed { change } else { "{change}, not {Char(heard[at])}" }
 }
@@ -262,7 +262,7 @@ pub fn describe_bad_line(line: BadLine) -> Text {
 // The brief answer names the order that the full report puts first, and is only missing if the
 // report offers none.
 pub proof fn brief_answer_agrees(
-  heard: [u8],
+  heard: Heard,
   store: Store,
   verdict: Verdict,
   report: List<Text>,
@@ -282,7 +282,7 @@ pub proof fn brief_answer_agrees(
 }
 
 // An agent never pastes an impossible or unlisted order, or a repair that looks like a sure answer.
-pub proof fn brief_answer_is_safe_to_paste(heard: [u8], store: Store) {
+pub proof fn brief_answer_is_safe_to_paste(heard: Heard, store: Store) {
   claim if describe_briefly(verdicts.judge(heard, store)) is some(answer) {
     codes.as_code(answer.bytes.last_items(code_size)) is some(code)
       and codes.decode(code) is some(order)

@@ -1,7 +1,7 @@
 // The ways that a code gets garbled, and how likely each one is.
 part proofs/slips
 
-import ./codes { Code, Position, code_size }
+import ./codes { Code, Heard, Position, code_size }
 import ./speech
 
 // A chance is out of 10,000. These are estimates and not measurements, so they're only used for
@@ -53,7 +53,7 @@ pub type Slip =
 pub fn Slip.is_single(self) -> Bool { self is :wrong(_) | :swapped(_, _) }
 
 // The result is out of `certain` squared, so that it can be the product of two chances.
-pub fn Slip.likelihood(self, heard: [u8], meant: Code) -> Int {
+pub fn Slip.likelihood(self, heard: Heard, meant: Code) -> Int {
   match self {
     :wrong(at) => likeness(heard[at], meant[at]).chance * certain
     :swapped(_, _) => swap_chance * certain
@@ -67,9 +67,11 @@ pub fn Slip.likelihood(self, heard: [u8], meant: Code) -> Int {
 // Returns the slip that a usual guess would suppose, or none if no such slip fits. Changing any two
 // places can make any code pass the check, so two wrong characters only count if both are
 // confusable.
-pub fn usual_between(heard: Code, meant: Code) -> Slip? {
+pub fn usual_between(heard: Heard, meant: Code) -> Slip? {
   claim is_one_slip(heard, meant) == (result is some(slip) and slip.is_single())
   claim if result is some(slip) { explains(slip, heard, meant) }
+
+  if heard.size != code_size { return none }
 
   match differences(heard, meant) {
     [at] => :wrong(at)
@@ -81,11 +83,11 @@ pub fn usual_between(heard: Code, meant: Code) -> Slip? {
 }
 
 // Returns the slip that a wider guess would suppose, or none if no such slip fits.
-pub fn wider_between(heard: [u8], meant: Code) -> Slip? {
+pub fn wider_between(heard: Heard, meant: Code) -> Slip? {
   claim if is_wider_slip(heard, meant) { result is not none }
   claim if result is some(slip) { explains(slip, heard, meant) }
 
-  if codes.as_code(heard) is some(code) { return two_between(code, meant) }
+  if heard.size == code_size { return two_between(heard, meant) }
   if extra_position(meant, heard) is some(at) { return :dropped(at) }
   :extra(try extra_position(heard, meant))
 }
@@ -105,7 +107,9 @@ fn extra_position(longer: [u8], shorter: [u8]) -> Size? {
 }
 
 // Returns any two slips that share no position, however unlikely.
-fn two_between(heard: Code, meant: Code) -> Slip? {
+fn two_between(heard: Heard, meant: Code) -> Slip? {
+  require heard.size == code_size
+
   claim if is_two_slips(heard, meant) { result is not none }
   claim if result is some(slip) { explains(slip, heard, meant) }
 
@@ -120,12 +124,12 @@ fn two_between(heard: Code, meant: Code) -> Slip? {
   }
 }
 
-fn are_swapped(heard: Code, meant: Code, i: Position, j: Position) -> Bool {
+fn are_swapped(heard: Heard, meant: Code, i: Position, j: Position) -> Bool {
   j == i + 1 and heard[i] == meant[j] and heard[j] == meant[i]
 }
 
 // A position with nothing heard counts as differing.
-pub fn differences(heard: [u8], meant: Code) -> List<Position> {
+pub fn differences(heard: Heard, meant: Code) -> List<Position> {
   claim every at in result { heard.get(at) != meant[at] }
   claim every at in 0..code_size { heard.get(at) == meant[at] or result.has(at) }
   claim every i, at in result {
@@ -143,24 +147,24 @@ pub fn differences(heard: [u8], meant: Code) -> List<Position> {
 // The rest of this file defines the slips for claims, and never runs.
 
 // One character is wrong, or two unequal neighbors are swapped.
-pub spec fn is_one_slip(heard: [u8], meant: Code) -> Bool {
+pub spec fn is_one_slip(heard: Heard, meant: Code) -> Bool {
   any at in 0..code_size {
     is_wrong_at(heard, meant, at) or is_swapped_at(heard, meant, at)
   }
 }
 
-pub spec fn is_wider_slip(heard: [u8], meant: Code) -> Bool {
+pub spec fn is_wider_slip(heard: Heard, meant: Code) -> Bool {
   is_two_slips(heard, meant) or is_dropped_or_extra(heard, meant)
 }
 
-pub spec fn is_two_slips(heard: [u8], meant: Code) -> Bool {
+pub spec fn is_two_slips(heard: Heard, meant: Code) -> Bool {
   any slip: Slip {
     slip is :two_wrong(_, _) | :swapped_and_wrong(_, _) | :two_swaps(_, _)
       and explains(slip, heard, meant)
   }
 }
 
-pub spec fn is_dropped_or_extra(heard: [u8], meant: Code) -> Bool {
+pub spec fn is_dropped_or_extra(heard: Heard, meant: Code) -> Bool {
   any at in 0..code_size + 1 {
     is_extra_at(meant, heard, at) or is_extra_at(heard, meant, at)
   }
@@ -171,7 +175,7 @@ pub spec fn changes_at_most_two(slip: Slip) -> Bool {
 }
 
 // This slip is the whole difference between the codes.
-pub spec fn explains(slip: Slip, heard: [u8], meant: Code) -> Bool {
+pub spec fn explains(slip: Slip, heard: Heard, meant: Code) -> Bool {
   match slip {
     :wrong(at) => is_wrong_at(heard, meant, at)
     :swapped(i, j) => j == i + 1 and is_swapped_at(heard, meant, i)
@@ -192,24 +196,24 @@ pub spec fn explains(slip: Slip, heard: [u8], meant: Code) -> Bool {
   }
 }
 
-pub spec fn is_wrong_at(heard: [u8], meant: Code, wrong: Position) -> Bool {
+pub spec fn is_wrong_at(heard: Heard, meant: Code, wrong: Position) -> Bool {
   heard.size == code_size and every at in 0..code_size { (heard[at] != meant[at]) == (at == wrong) }
 }
 
-pub spec fn is_wrong_at_both(heard: [u8], meant: Code, i: Position, j: Position) -> Bool {
+pub spec fn is_wrong_at_both(heard: Heard, meant: Code, i: Position, j: Position) -> Bool {
   heard.size == code_size
     and i < j
     and every at in 0..code_size { (heard[at] != meant[at]) == (at == i or at == j) }
 }
 
-pub spec fn is_swapped_at(heard: [u8], meant: Code, left: Position) -> Bool {
+pub spec fn is_swapped_at(heard: Heard, meant: Code, left: Position) -> Bool {
   left + 1 < code_size
     and is_wrong_at_both(heard, meant, left, left + 1)
     and heard[left] == meant[left + 1]
     and heard[left + 1] == meant[left]
 }
 
-spec fn has_swap_at(heard: [u8], meant: Code, left: Position) -> Bool {
+spec fn has_swap_at(heard: Heard, meant: Code, left: Position) -> Bool {
   heard.size == code_size
     and left + 1 < code_size
     and heard[left] == meant[left + 1]

@@ -1,5 +1,5 @@
 // Decides what to make of a code that was heard.
-import ./codes { Code, Order, Position }
+import ./codes { Code, Heard, Order, Position }
 import ./questions
 import ./repairs { Guess }
 import ./slips { Slip }
@@ -14,14 +14,11 @@ pub type Verdict =
 
 pub fn Verdict.has_warning(self) -> Bool { self is :fails_check(_, _, true) }
 
-pub fn judge(heard: [u8], store: Store) -> Verdict {
+pub fn judge(heard: Heard, store: Store) -> Verdict {
   claim never panics  // A panic would get past all the other claims.
-  claim (result is not :fails_check(_, _, _))
-    == (codes.as_code(heard) is some(whole) and codes.passes_check(whole))
+  claim (result is not :fails_check(_, _, _)) == codes.passes_check(heard)
   claim (result is :valid(_))
-    == (codes.as_code(heard) is some(whole)
-      and codes.decode(whole) is some(order)
-      and stores.accepts(store, order))
+    == (codes.decode(heard) is some(order) and stores.accepts(store, order))
 
   // An order is never called valid unless the customer gave exactly its code.
   claim if result is :valid(order) { codes.encode(order) == heard }
@@ -49,10 +46,9 @@ pub fn judge(heard: [u8], store: Store) -> Verdict {
   // The wider guesses, and their kind of question, are used just when there's a list and no
   // order on it is one slip away.
   claim if result is :fails_check(guesses, asked, _) {
-    if codes.as_code(heard) is some(whole)
-        and (store.list is none or repairs.has_order_one_slip_from(heard, store)) {
-      guesses == repairs.usual_guesses_for(whole, store)
-        and asked == questions.position_for_usual_guesses(whole, guesses)
+    if store.list is none or repairs.has_order_one_slip_from(heard, store) {
+      guesses == repairs.usual_guesses_for(heard, store)
+        and asked == questions.position_for_usual_guesses(heard, guesses)
     } else {
       guesses == repairs.wider_guesses_for(heard, store)
         and asked == questions.position_for_wider_guesses(heard, guesses)
@@ -60,21 +56,18 @@ pub fn judge(heard: [u8], store: Store) -> Verdict {
   }
 
   claim if result is :fails_check(guesses, _, may_be_newer) {
-    may_be_newer
-      == (codes.as_code(heard) is some(whole)
-        and any guess in repairs.usual_guesses_for(whole, store.without_list()) {
-          warnings.calls_for_warning(guess, guesses, store)
-        })
+    may_be_newer == any guess in repairs.usual_guesses_for(heard, store.without_list()) {
+      warnings.calls_for_warning(guess, guesses, store)
+    }
   }
 
-  code = codes.as_code(heard) else return wider_repair(heard, store)
-  order = codes.decode(code) else return repair(code, store)
-  proof codes.decoded_order_encodes_back(code)
+  order = codes.decode(heard) else return repair(heard, store)
+  proof codes.decoded_order_encodes_back(heard)
   if store.objection_to(order) is some(objection) { return :impossible(order, objection) }
   :valid(order)
 }
 
-fn repair(heard: Code, store: Store) -> Verdict {
+fn repair(heard: Heard, store: Store) -> Verdict {
   usual = repairs.usual_guesses_for(heard, store)
   if store.list is not none and not usual.any(guess => guess.slip.is_single()) {
     return wider_repair(heard, store)
@@ -84,15 +77,14 @@ fn repair(heard: Code, store: Store) -> Verdict {
   :fails_check(usual, questions.position_for_usual_guesses(heard, usual), may_be_newer)
 }
 
-fn wider_repair(heard: [u8], store: Store) -> Verdict {
+fn wider_repair(heard: Heard, store: Store) -> Verdict {
   wider = repairs.wider_guesses_for(heard, store)
-  may_be_newer =
-    codes.as_code(heard) is some(whole) and warnings.may_be_newer_than_list(whole, wider, store)
+  may_be_newer = warnings.may_be_newer_than_list(heard, wider, store)
   :fails_check(wider, questions.position_for_wider_guesses(heard, wider), may_be_newer)
 }
 
 // One slip never costs a customer their order, or passes for someone else's.
-pub proof fn real_code_is_guessed(order: Order, heard: Code, store: Store) {
+pub proof fn real_code_is_guessed(order: Order, heard: Heard, store: Store) {
   require stores.accepts(store, order)
   require slips.is_one_slip(heard, codes.encode(order))
 
@@ -103,7 +95,7 @@ pub proof fn real_code_is_guessed(order: Order, heard: Code, store: Store) {
 }
 
 // With a list, nor does a dropped or an extra character.
-pub proof fn miscounted_code_is_guessed(order: Order, heard: [u8], store: Store) {
+pub proof fn miscounted_code_is_guessed(order: Order, heard: Heard, store: Store) {
   require store.list is some(list) and list.has(codes.encode(order))
   require stores.is_possible(store, order)
   require slips.is_dropped_or_extra(heard, codes.encode(order))
@@ -113,7 +105,7 @@ pub proof fn miscounted_code_is_guessed(order: Order, heard: [u8], store: Store)
 }
 
 // Nor do two slips, unless another order on the list is just one slip away.
-pub proof fn twice_garbled_code_is_guessed(order: Order, heard: Code, store: Store) {
+pub proof fn twice_garbled_code_is_guessed(order: Order, heard: Heard, store: Store) {
   require store.list is not none and stores.accepts(store, order)
   require slips.is_two_slips(heard, codes.encode(order))
   require not repairs.has_order_one_slip_from(heard, store)
@@ -128,7 +120,7 @@ pub proof fn twice_garbled_code_is_guessed(order: Order, heard: Code, store: Sto
 // with none, and no warning.
 pub proof fn new_order_brings_warning(
   order: Order,
-  heard: Code,
+  heard: Heard,
   slip: Slip,
   store: Store,
   verdict: Verdict,
@@ -152,15 +144,15 @@ pub proof fn new_order_brings_warning(
   prove stores.accepts(store.without_list(), order)
   prove any guess in usual { guess.code == real }
 
-  if verdict is :fails_check(guesses, _, false) and codes.as_code(heard) is some(whole) {
-    prove every guess in repairs.usual_guesses_for(whole, store.without_list()) {
+  if verdict is :fails_check(guesses, _, false) {
+    prove every guess in repairs.usual_guesses_for(heard, store.without_list()) {
       not warnings.calls_for_warning(guess, guesses, store)
     }
   }
 }
 
 // With a list, an agent is never sent to an order that nobody placed.
-pub proof fn unlisted_code_is_never_named(unlisted: Code, heard: [u8], store: Store) {
+pub proof fn unlisted_code_is_never_named(unlisted: Code, heard: Heard, store: Store) {
   require store.list is some(list) and not list.has(unlisted)
 
   claim if judge(heard, store) is :valid(_) { unlisted != heard }

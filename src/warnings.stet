@@ -1,6 +1,6 @@
 // Decides when to warn that the customer's order may have been placed after the list was exported.
 import time { Date }
-import ./codes { Code }
+import ./codes { Code, Heard }
 import ./repairs { Guess }
 import ./stores { Store }
 
@@ -22,7 +22,7 @@ pub spec fn has_order_after(store: Store, date: Date) -> Bool {
   }
 }
 
-pub fn may_be_newer_than_list(heard: Code, shown: [Guess], store: Store) -> Bool {
+pub fn may_be_newer_than_list(heard: Heard, shown: [Guess], store: Store) -> Bool {
   claim result == any guess in repairs.usual_guesses_for(heard, store.without_list()) {
     calls_for_warning(guess, shown, store)
   }

@@ -1,7 +1,7 @@
 // An order has just one code, and small changes to a code fail the check.
 part of codes
 
-pub proof fn order_has_one_code(one: Code, other: Code, order: Order) {
+pub proof fn order_has_one_code(one: [u8], other: [u8], order: Order) {
   require decode(one) == order and decode(other) == order
 
   claim one == other
@@ -15,13 +15,13 @@ pub proof fn order_has_one_code(one: Code, other: Code, order: Order) {
 }
 
 // The order that a code decodes to encodes back to that very code.
-pub proof fn decoded_order_encodes_back(code: Code) {
-  claim if decode(code) is some(order) { encode(order) == code }
+pub proof fn decoded_order_encodes_back(characters: [u8]) {
+  claim if decode(characters) is some(order) { encode(order) == characters }
 
-  if decode(code) is some(order) { order_has_one_code(code, encode(order), order) }
+  if decode(characters) is some(order) { order_has_one_code(characters, encode(order), order) }
 }
 
-pub proof fn wrong_character_fails(issued: Code, heard: Code, wrong: Position) {
+pub proof fn wrong_character_fails(issued: Code, heard: Heard, wrong: Position) {
   require passes_check(issued)
   require heard[wrong] != issued[wrong]
   require every at in 0..code_size { at == wrong or heard[at] == issued[at] }
@@ -33,7 +33,7 @@ pub proof fn wrong_character_fails(issued: Code, heard: Code, wrong: Position) {
 
 pub proof fn two_wrong_characters_fail(
   issued: Code,
-  heard: Code,
+  heard: Heard,
   first: Position,
   second: Position,
 ) {
@@ -46,7 +46,7 @@ pub proof fn two_wrong_characters_fail(
   if passes_check(heard) { three_places_apart(issued, heard, first, second) }
 }
 
-pub proof fn swap_fails(issued: Code, heard: Code, left: Position) {
+pub proof fn swap_fails(issued: Code, heard: Heard, left: Position) {
   require passes_check(issued)
   require left + 1 < code_size and issued[left] != issued[left + 1]
   require heard[left] == issued[left + 1] and heard[left + 1] == issued[left]
@@ -59,7 +59,7 @@ pub proof fn swap_fails(issued: Code, heard: Code, left: Position) {
 
 pub proof fn swap_and_wrong_character_fail(
   issued: Code,
-  heard: Code,
+  heard: Heard,
   left: Position,
   wrong: Position,
 ) {
@@ -77,7 +77,7 @@ pub proof fn swap_and_wrong_character_fail(
   }
 }
 
-pub proof fn two_swaps_fail(issued: Code, heard: Code, i: Position, j: Position) {
+pub proof fn two_swaps_fail(issued: Code, heard: Heard, i: Position, j: Position) {
   require passes_check(issued)
   require i + 1 < j and j + 1 < code_size and heard[i] != issued[i]
   require heard[i] == issued[i + 1] and heard[i + 1] == issued[i]
@@ -94,7 +94,7 @@ pub proof fn two_swaps_fail(issued: Code, heard: Code, i: Position, j: Position)
 }
 
 // Different codes that pass the check differ in at least three places.
-pub proof fn three_places_apart(one: Code, other: Code, i: Position, j: Position) {
+pub proof fn three_places_apart(one: [u8], other: [u8], i: Position, j: Position) {
   require passes_check(one) and passes_check(other)
   require every at in 0..code_size { at == i or at == j or one[at] == other[at] }
 

@@ -1,7 +1,7 @@
 // The question about usual guesses always tells the best one from the rest.
 part of questions
 
-pub proof fn question_singles_out_best(heard: Code, store: Store, rival: Guess) {
+pub proof fn question_singles_out_best(heard: Heard, store: Store, rival: Guess) {
   spec guesses = repairs.usual_guesses_for(heard, store)
 
   require guesses.has(rival) and rival.code != guesses[0].code
@@ -18,7 +18,7 @@ pub proof fn question_singles_out_best(heard: Code, store: Store, rival: Guess) 
   }
 }
 
-proof fn share_no_change(heard: Code, one: Guess, other: Guess, at: Position) {
+proof fn share_no_change(heard: Heard, one: Guess, other: Guess, at: Position) {
   require codes.passes_check(one.code) and codes.passes_check(other.code) and one.code != other.code
   require slips.explains(one.slip, heard, one.code) and slips.changes_at_most_two(one.slip)
   require slips.explains(other.slip, heard, other.code) and slips.changes_at_most_two(other.slip)

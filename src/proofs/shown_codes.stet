@@ -1,8 +1,8 @@
 // Lets a proof tell which codes a line of text shows, by where its dashes are. Nothing here runs.
-import ../codes { Code, with_dashes }
+import ../codes { Code, Heard, with_dashes }
 
 // If a code that passes the check appears anywhere in the line, it's the one that was heard.
-pub spec fn shows_no_code_but(heard: [u8], line: [u8]) -> Bool {
+pub spec fn shows_no_code_but(heard: Heard, line: [u8]) -> Bool {
   every code: Code {
     if codes.passes_check(code) and line.contains(with_dashes(code)) { code == heard }
   }
@@ -30,29 +30,30 @@ pub proof fn joined_prose(words: [Text], separator: Str) {
   claim is_prose(words.join(separator))
 }
 
-pub proof fn line_shows_no_code(heard: [u8], line: [u8]) {
+pub proof fn line_shows_no_code(heard: Heard, line: [u8]) {
   require has_no_code_dash(line)
 
   claim shows_no_code_but(heard, line)
 }
 
-pub proof fn heading_shows_one_code(label: [u8], heard: [u8], rest: [u8]) {
+pub proof fn heading_shows_one_code(label: [u8], heard: Heard, rest: [u8]) {
   require label == "VALID " or label == "INVALID "
   require has_no_code_dash(rest)
   require heard.size == codes.code_size or not heard.has('-')
 
   claim shows_no_code_but(heard, label + with_dashes(heard) + ": " + rest)
 
-  if codes.as_code(heard) is some(code) {
-    whole_heading_shows_one_code(label, code, rest)
+  if heard.size == codes.code_size {
+    whole_heading_shows_one_code(label, heard, rest)
   } else {
     line_shows_no_code(heard, label + heard + ": " + rest)
   }
 }
 
-proof fn whole_heading_shows_one_code(label: [u8], heard: Code, rest: [u8]) {
+proof fn whole_heading_shows_one_code(label: [u8], heard: Heard, rest: [u8]) {
   require label == "VALID " or label == "INVALID "
   require has_no_code_dash(rest)
+  require heard.size == codes.code_size
 
   claim shows_no_code_but(heard, label + with_dashes(heard) + ": " + rest)
 }

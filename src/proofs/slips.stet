@@ -1,7 +1,7 @@
 // A slip changes a code, and any one or two of them fail the check.
 part of slips
 
-pub proof fn one_slip_fails(heard: Code, issued: Code) {
+pub proof fn one_slip_fails(heard: Heard, issued: Code) {
   require codes.passes_check(issued) and is_one_slip(heard, issued)
 
   claim not codes.passes_check(heard)
@@ -19,7 +19,7 @@ pub proof fn one_slip_fails(heard: Code, issued: Code) {
   }
 }
 
-pub proof fn two_slips_fail(heard: Code, issued: Code) {
+pub proof fn two_slips_fail(heard: Heard, issued: Code) {
   require codes.passes_check(issued) and is_two_slips(heard, issued)
 
   claim not codes.passes_check(heard)
@@ -33,7 +33,7 @@ pub proof fn two_slips_fail(heard: Code, issued: Code) {
   }
 }
 
-pub proof fn slip_changes_code(slip: Slip, heard: Code, meant: Code) {
+pub proof fn slip_changes_code(slip: Slip, heard: Heard, meant: Code) {
   require explains(slip, heard, meant)
 
   claim heard != meant

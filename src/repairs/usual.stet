@@ -2,7 +2,7 @@
 part of repairs
 
 // Every accepted order whose code is one slip from what was heard has a guess.
-pub spec fn covers_single_slips(guesses: [Guess], heard: [u8], store: Store) -> Bool {
+pub spec fn covers_single_slips(guesses: [Guess], heard: Heard, store: Store) -> Bool {
   every real: Code {
     if slips.is_one_slip(heard, real) and names_accepted_order(real, store) {
       any guess in guesses { guess.code == real }
@@ -10,7 +10,7 @@ pub spec fn covers_single_slips(guesses: [Guess], heard: [u8], store: Store) -> 
   }
 }
 
-pub fn usual_guesses_for(heard: Code, store: Store) -> List<Guess> {
+pub fn usual_guesses_for(heard: Heard, store: Store) -> List<Guess> {
   claim every guess in result { may_be_offered(guess, store) }
   claim every guess in result { slips.explains(guess.slip, heard, guess.code) }
   claim every guess in result { slips.changes_at_most_two(guess.slip) }
@@ -32,20 +32,22 @@ pub fn usual_guesses_for(heard: Code, store: Store) -> List<Guess> {
   )
 }
 
-// A swap of M and N is also two confusable characters, so a Set removes the repeats.
-fn usual_candidates(heard: Code) -> List<Code> {
+// Each candidate starts as a copy of what was heard, so eight or ten characters have none. A swap
+// of M and N is also two confusable characters, so a Set removes the repeats.
+fn usual_candidates(heard: Heard) -> List<Code> {
   claim every real: Code {
     if slips.is_one_slip(heard, real) and codes.passes_check(real) { result.has(real) }
   }
 
-  near = with_one_replaced(heard) + with_neighbors_swapped(heard) + with_two_confused(heard)
+  start = codes.as_code(heard) else return []
+  near = with_one_replaced(start) + with_neighbors_swapped(start) + with_two_confused(start)
   Set.of(near.filter(code => codes.passes_check(code))).keys()
 }
 
-fn with_one_replaced(heard: Code) -> List<Code> {
+fn with_one_replaced(start: Code) -> List<Code> {
   claim every real: Code {
     every at in 0..code_size {
-      if slips.is_wrong_at(heard, real, at) and alphabet.characters.bytes.has(real[at]) {
+      if slips.is_wrong_at(start, real, at) and alphabet.characters.bytes.has(real[at]) {
         result.has(real)
       }
     }
@@ -53,34 +55,34 @@ fn with_one_replaced(heard: Code) -> List<Code> {
 
   var found = List<Code>()
   for at in 0..code_size {
-    for character in alphabet.characters.bytes { found.push(replaced(heard, at, character)) }
+    for character in alphabet.characters.bytes { found.push(replaced(start, at, character)) }
   }
 
   found
 }
 
-fn with_neighbors_swapped(heard: Code) -> List<Code> {
+fn with_neighbors_swapped(start: Code) -> List<Code> {
   claim every real: Code {
     every at in 0..code_size {
-      if slips.is_swapped_at(heard, real, at) { result.has(real) }
+      if slips.is_swapped_at(start, real, at) { result.has(real) }
     }
   }
 
   List.filled_by(
     code_size - 1,
-    at => replaced(replaced(heard, at, heard[at + 1]), at + 1, heard[at]),
+    at => replaced(replaced(start, at, start[at + 1]), at + 1, start[at]),
   )
 }
 
-fn with_two_confused(heard: Code) -> List<Code> {
-  choices = heard.map(
+fn with_two_confused(start: Code) -> List<Code> {
+  choices = start.map(
     character => alphabet.characters.bytes.filter(meant => slips.is_confusable(character, meant))
   )
   var found = List<Code>()
   for i in 0..code_size {
     for j in i + 1..code_size {
       for first in choices[i] {
-        for second in choices[j] { found.push(replaced(replaced(heard, i, first), j, second)) }
+        for second in choices[j] { found.push(replaced(replaced(start, i, first), j, second)) }
       }
     }
   }

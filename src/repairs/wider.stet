@@ -3,7 +3,7 @@ part of repairs
 
 // Every accepted order whose code is two slips from what was heard, or a dropped or an extra
 // character, has a guess.
-pub spec fn covers_wider_slips(guesses: [Guess], heard: [u8], store: Store) -> Bool {
+pub spec fn covers_wider_slips(guesses: [Guess], heard: Heard, store: Store) -> Bool {
   every real: Code {
     if slips.is_wider_slip(heard, real) and names_accepted_order(real, store) {
       any guess in guesses { guess.code == real }
@@ -11,7 +11,7 @@ pub spec fn covers_wider_slips(guesses: [Guess], heard: [u8], store: Store) -> B
   }
 }
 
-pub fn wider_guesses_for(heard: [u8], store: Store) -> List<Guess> {
+pub fn wider_guesses_for(heard: Heard, store: Store) -> List<Guess> {
   claim every guess in result { may_be_offered(guess, store) }
   claim every guess in result { slips.explains(guess.slip, heard, guess.code) }
   claim if store.list is none {
@@ -37,7 +37,7 @@ pub fn wider_guesses_for(heard: [u8], store: Store) -> List<Guess> {
   ranked(guesses.sorted_by(guess => slips.differences(heard, guess.code)))
 }
 
-fn wider_guess_of(code: Code, heard: [u8], store: Store) -> Guess? {
+fn wider_guess_of(code: Code, heard: Heard, store: Store) -> Guess? {
   claim if result is some(guess) {
     guess.code == code and may_be_offered(guess, store) and slips.explains(guess.slip, heard, code)
   }
