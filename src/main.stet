@@ -9,7 +9,7 @@ import ./order_lists { OrderList }
 import ./reports
 import ./speech
 import ./stores { Store }
-import ./verdicts
+import ./verdicts { Diagnosis }
 
 // Issues and explains order codes, and guesses the original of one that was misheard.
 data Options {
@@ -162,7 +162,7 @@ fn explain(store: Store, said: Str, is_brief: Bool) -> u8 {
   claim if is_brief
       and speech.hear(said, allows_miscount(store)) returns heard
       and (reports.describe_briefly(verdicts.judge(heard, store)) is none
-        or verdicts.judge(heard, store) is :fails_check(_, _, true)) {
+        or verdicts.judge(heard, store) is :garbled(Diagnosis { has_warning: true, .. })) {
     io.print_error.calls.size == 1
       and io.print_error(reports.describe(heard, verdicts.judge(heard, store), store)[0]) called
   } else {

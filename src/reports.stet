@@ -6,7 +6,7 @@ import ./order_lists { BadLine }
 import ./repairs { Guess }
 import ./speech { Unclear }
 import ./stores { Objection, Store }
-import ./verdicts { Verdict }
+import ./verdicts { Diagnosis, Flaw, Verdict }
 import ./vocabulary
 
 const ask_again = "Ask for the whole code again."
@@ -51,16 +51,15 @@ pub fn describe(heard: Heard, verdict: Verdict, store: Store) -> List<Text> {
     :valid(order) => result.size == 2
       and result[0] == valid_line(heard, order) + note_text(order, store)
       and result[1] == "Say: {speech.say(heard)}"
-    :impossible(order, objection) => result.size == 2
+    :not_accepted(order, objection) => result.size == 2
       and result[0]
         == "INVALID "
           + with_dashes(heard)
           + ": passes the check, but "
           + describe_objection(objection, order, store)
       and result[1] == ask_again
-    :fails_check(guesses, asked, may_be_newer) => result.size == guesses.size + 2
-      and result[0]
-        == "INVALID " + with_dashes(heard) + ": " + describe_failure(heard.size, may_be_newer)
+    :garbled(Diagnosis { flaw, guesses, asked, has_warning }) => result.size == guesses.size + 2
+      and result[0] == "INVALID " + with_dashes(heard) + ": " + describe_flaw(flaw, has_warning)
       and (every index, guess in guesses {
         is_guess_line(result[index + 1], index + 1, guess, store)
       })
@@ -83,12 +82,12 @@ pub fn describe(heard: Heard, verdict: Verdict, store: Store) -> List<Text> {
       proof shown_codes.line_shows_no_code(heard, read_back)
       [heading("VALID ", heard, describe_order(order)) + describe_note(order, store), read_back]
     }
-    :impossible(order, objection) => {
+    :not_accepted(order, objection) => {
       reason = describe_objection(objection, order, store)
       [heading("INVALID ", heard, "passes the check, but {reason}"), ask_again]
     }
-    :fails_check(guesses, asked, may_be_newer) => {
-      first: List<Text> = [heading("INVALID ", heard, describe_failure(heard.size, may_be_newer))]
+    :garbled(Diagnosis { flaw, guesses, asked, has_warning }) => {
+      first: List<Text> = [heading("INVALID ", heard, describe_flaw(flaw, has_warning))]
       question = next_question(guesses, asked)
       first + describe_guesses(heard, guesses, store) + [question]
     }
@@ -100,14 +99,16 @@ pub fn describe(heard: Heard, verdict: Verdict, store: Store) -> List<Text> {
 pub fn describe_briefly(verdict: Verdict) -> Text? {
   claim match verdict {
     :valid(order) => result is some(line) and line == codes.encode(order)[..]
-    :fails_check([best, ..], _, _) => result is some(line) and line == "GUESS " + best.code[..]
+    :garbled(Diagnosis { guesses: [best, ..], .. }) =>
+      result is some(line) and line == "GUESS " + best.code[..]
     else => result is none
   }
 
   match verdict {
     :valid(order) => codes.ungrouped(codes.encode(order))
-    :impossible(_, _) => none
-    :fails_check(guesses, _, _) => guesses.first().map(best => "GUESS {codes.ungrouped(best.code)}")
+    :not_accepted(_, _) => none
+    :garbled(Diagnosis { guesses, .. }) =>
+      guesses.first().map(best => "GUESS {codes.ungrouped(best.code)}")
   }
 }
 
@@ -123,18 +124,16 @@ fn heading(label: Str, heard: Heard, details: Str) -> Text {
   "{label}{grouped(heard)}: {details}"
 }
 
-fn describe_failure(size: Size, may_be_newer: Bool) -> Text {
+fn describe_flaw(flaw: Flaw, has_warning: Bool) -> Text {
   claim shown_codes.has_no_code_dash(result)
-  claim if size == code_size {
-    result.ends_with(", and may be newer than the list of orders") == may_be_newer
+  claim result.ends_with(", and may be newer than the list of orders") == has_warning
+
+  reason = match flaw {
+    :fails_check => "fails the check"
+    :wrong_size(size) => "has {size} characters, not {code_size}"
   }
 
-  if size != code_size { return "has {size} characters, not {code_size}" }
-  if may_be_newer {
-    return "fails the check, and may be newer than the list of orders"
-  }
-
-  "fails the check"
+  if has_warning { "{reason}, and may be newer than the list of orders" } else { reason }
 }
 
 // This is the only place where the full report puts a repaired code into words.

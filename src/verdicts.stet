@@ -1,51 +1,54 @@
 // Decides what to make of a code that was heard.
-import ./codes { Code, Heard, Order, Position }
+import ./codes { Code, Heard, Order, Position, code_size }
 import ./questions
 import ./repairs { Guess }
 import ./slips { Slip }
 import ./stores { Objection, Store }
 import ./warnings
 
-pub type Verdict =
-  | valid(Order)
-  | impossible(Order, Objection)  // It passes the check, but can't be this store's.
-  // It may have the wrong size.
-  | fails_check(guesses: List<Guess>, asked: Position?, may_be_newer: Bool)
+pub type Verdict = valid(Order) | not_accepted(Order, Objection) | garbled(Diagnosis)
 
-pub fn Verdict.has_warning(self) -> Bool { self is :fails_check(_, _, true) }
+pub data Diagnosis { flaw: Flaw, guesses: List<Guess>, asked: Position?, has_warning: Bool }
+pub type Flaw = fails_check | wrong_size(Size)
+
+pub fn Verdict.has_warning(self) -> Bool { self is :garbled(diagnosis) and diagnosis.has_warning }
 
 pub fn judge(heard: Heard, store: Store) -> Verdict {
   claim never panics  // A panic would get past all the other claims.
-  claim (result is not :fails_check(_, _, _)) == codes.passes_check(heard)
+  claim (result is not :garbled(_)) == codes.passes_check(heard)
   claim (result is :valid(_))
     == (codes.decode(heard) is some(order) and stores.accepts(store, order))
 
   // An order is never called valid unless the customer gave exactly its code.
   claim if result is :valid(order) { codes.encode(order) == heard }
-  claim if result is :impossible(order, objection) {
+  claim if result is :not_accepted(order, objection) {
     codes.encode(order) == heard and store.objection_to(order) == objection
   }
 
-  claim if result is :fails_check(guesses, _, _) {
+  claim if result is :garbled(Diagnosis { flaw, .. }) {
+    if heard.size == code_size { flaw == :fails_check } else { flaw == :wrong_size(heard.size) }
+  }
+
+  claim if result is :garbled(Diagnosis { guesses, .. }) {
     every guess in guesses {
       repairs.may_be_offered(guess, store) and slips.explains(guess.slip, heard, guess.code)
     }
   }
 
-  claim if result is :fails_check(guesses, _, _) { repairs.is_ranked(guesses) }
-  claim if result is :fails_check(guesses, _, _) {
+  claim if result is :garbled(Diagnosis { guesses, .. }) { repairs.is_ranked(guesses) }
+  claim if result is :garbled(Diagnosis { guesses, .. }) {
     repairs.covers_single_slips(guesses, heard, store)
   }
 
   // With a list, nothing but an order that's one slip away can hide a wider guess.
-  claim if result is :fails_check(guesses, _, _) and store.list is not none {
+  claim if result is :garbled(Diagnosis { guesses, .. }) and store.list is not none {
     repairs.has_order_one_slip_from(heard, store)
       or repairs.covers_wider_slips(guesses, heard, store)
   }
 
   // The wider guesses, and their kind of question, are used just when there's a list and no
   // order on it is one slip away.
-  claim if result is :fails_check(guesses, asked, _) {
+  claim if result is :garbled(Diagnosis { guesses, asked, .. }) {
     if store.list is none or repairs.has_order_one_slip_from(heard, store) {
       guesses == repairs.usual_guesses_for(heard, store)
         and asked == questions.position_for_usual_guesses(heard, guesses)
@@ -55,32 +58,33 @@ pub fn judge(heard: Heard, store: Store) -> Verdict {
     }
   }
 
-  claim if result is :fails_check(guesses, _, may_be_newer) {
-    may_be_newer == any guess in repairs.usual_guesses_for(heard, store.without_list()) {
+  claim if result is :garbled(Diagnosis { guesses, has_warning, .. }) {
+    has_warning == any guess in repairs.usual_guesses_for(heard, store.without_list()) {
       warnings.calls_for_warning(guess, guesses, store)
     }
   }
 
-  order = codes.decode(heard) else return repair(heard, store)
+  order = codes.decode(heard) else return :garbled(diagnose(heard, store))
   proof codes.decoded_order_encodes_back(heard)
-  if store.objection_to(order) is some(objection) { return :impossible(order, objection) }
+  if store.objection_to(order) is some(objection) { return :not_accepted(order, objection) }
   :valid(order)
 }
 
-fn repair(heard: Heard, store: Store) -> Verdict {
-  usual = repairs.usual_guesses_for(heard, store)
-  if store.list is not none and not usual.any(guess => guess.slip.is_single()) {
-    return wider_repair(heard, store)
-  }
-
-  may_be_newer = warnings.may_be_newer_than_list(heard, usual, store)
-  :fails_check(usual, questions.position_for_usual_guesses(heard, usual), may_be_newer)
+fn diagnose(heard: Heard, store: Store) -> Diagnosis {
+  flaw: Flaw = if heard.size == code_size { :fails_check } else { :wrong_size(heard.size) }
+  (guesses, asked) = guesses_and_question(heard, store)
+  has_warning = warnings.may_be_newer_than_list(heard, guesses, store)
+  Diagnosis { flaw, guesses, asked, has_warning }
 }
 
-fn wider_repair(heard: Heard, store: Store) -> Verdict {
+fn guesses_and_question(heard: Heard, store: Store) -> (List<Guess>, Position?) {
+  usual = repairs.usual_guesses_for(heard, store)
+  if store.list is none or usual.any(guess => guess.slip.is_single()) {
+    return (usual, questions.position_for_usual_guesses(heard, usual))
+  }
+
   wider = repairs.wider_guesses_for(heard, store)
-  may_be_newer = warnings.may_be_newer_than_list(heard, wider, store)
-  :fails_check(wider, questions.position_for_wider_guesses(heard, wider), may_be_newer)
+  (wider, questions.position_for_wider_guesses(heard, wider))
 }
 
 // One slip never costs a customer their order, or passes for someone else's.
@@ -88,7 +92,7 @@ pub proof fn real_code_is_guessed(order: Order, heard: Heard, store: Store) {
   require stores.accepts(store, order)
   require slips.is_one_slip(heard, codes.encode(order))
 
-  claim judge(heard, store) is :fails_check(guesses, _, _)
+  claim judge(heard, store) is :garbled(Diagnosis { guesses, .. })
     and any guess in guesses { guess.code == codes.encode(order) and guess.order == order }
 
   slips.one_slip_fails(heard, codes.encode(order))
@@ -100,7 +104,7 @@ pub proof fn miscounted_code_is_guessed(order: Order, heard: Heard, store: Store
   require stores.is_possible(store, order)
   require slips.is_dropped_or_extra(heard, codes.encode(order))
 
-  claim judge(heard, store) is :fails_check(guesses, _, _)
+  claim judge(heard, store) is :garbled(Diagnosis { guesses, .. })
     and any guess in guesses { guess.code == codes.encode(order) and guess.order == order }
 }
 
@@ -110,7 +114,7 @@ pub proof fn twice_garbled_code_is_guessed(order: Order, heard: Heard, store: St
   require slips.is_two_slips(heard, codes.encode(order))
   require not repairs.has_order_one_slip_from(heard, store)
 
-  claim judge(heard, store) is :fails_check(guesses, _, _)
+  claim judge(heard, store) is :garbled(Diagnosis { guesses, .. })
     and any guess in guesses { guess.code == codes.encode(order) and guess.order == order }
 
   slips.two_slips_fail(heard, codes.encode(order))
@@ -135,8 +139,8 @@ pub proof fn new_order_brings_warning(
   // `judge` makes this call.
   require repairs.usual_guesses_for(heard, store.without_list()) returns _
 
-  claim verdict is :fails_check(guesses, _, may_be_newer)
-    and (may_be_newer
+  claim verdict is :garbled(Diagnosis { guesses, has_warning, .. })
+    and (has_warning
       or (guesses.first() is some(best) and best.likelihood >= slip.likelihood(heard, real)))
 
   slips.one_slip_fails(heard, real)
@@ -144,7 +148,7 @@ pub proof fn new_order_brings_warning(
   prove stores.accepts(store.without_list(), order)
   prove any guess in usual { guess.code == real }
 
-  if verdict is :fails_check(guesses, _, false) {
+  if verdict is :garbled(Diagnosis { guesses, has_warning: false, .. }) {
     prove every guess in repairs.usual_guesses_for(heard, store.without_list()) {
       not warnings.calls_for_warning(guess, guesses, store)
     }
@@ -156,7 +160,7 @@ pub proof fn unlisted_code_is_never_named(unlisted: Code, heard: Heard, store: S
   require store.list is some(list) and not list.has(unlisted)
 
   claim if judge(heard, store) is :valid(_) { unlisted != heard }
-  claim if judge(heard, store) is :fails_check(guesses, _, _) {
+  claim if judge(heard, store) is :garbled(Diagnosis { guesses, .. }) {
     every guess in guesses { guess.code != unlisted }
   }
 }
