@@ -10,15 +10,20 @@ import ./stores { Store }
 // two codes differ in three places, and a usual guess changes at most two. So no other usual guess
 // has the best one's character there, and the answer either singles it out or rules it out.
 pub fn position_for_usual_guesses(heard: Heard, guesses: [Guess]) -> Position? {
-  claim if result is some(at) { guesses.first() is some(best) and best.code[at] != heard[at] }
-  claim if guesses.first() is some(best) and best.code != heard { result is not none }
+  claim if result is some(at) {
+    guesses.first() is some(best) and heard.get(at) != best.code[at]
+  }
+
+  claim if heard.size == code_size and guesses.first() is some(best) and best.code != heard {
+    result is not none
+  }
 
   best = try guesses.first()
   slips.differences(heard, best.code).min_by(at => -doubt_about(at, heard, guesses))
 }
 
 fn doubt_about(at: Position, heard: Heard, guesses: [Guess]) -> i128 {
-  guesses.sum(guess => i128(if guess.code[at] == heard[at] { 0 } else { guess.likelihood }))
+  guesses.sum(guess => i128(if heard.get(at) == guess.code[at] { 0 } else { guess.likelihood }))
 }
 
 // Wider guesses may share a change, so this picks the first one that only the best guess makes.

@@ -22,7 +22,7 @@ pub proof fn decoded_order_encodes_back(characters: [u8]) {
 }
 
 pub proof fn wrong_character_fails(issued: Code, heard: Heard, wrong: Position) {
-  require passes_check(issued)
+  require passes_check(issued) and heard.size == code_size
   require heard[wrong] != issued[wrong]
   require every at in 0..code_size { at == wrong or heard[at] == issued[at] }
 
@@ -37,7 +37,7 @@ pub proof fn two_wrong_characters_fail(
   first: Position,
   second: Position,
 ) {
-  require passes_check(issued)
+  require passes_check(issued) and heard.size == code_size
   require first < second and heard[first] != issued[first]
   require every at in 0..code_size { at == first or at == second or heard[at] == issued[at] }
 
@@ -47,7 +47,7 @@ pub proof fn two_wrong_characters_fail(
 }
 
 pub proof fn swap_fails(issued: Code, heard: Heard, left: Position) {
-  require passes_check(issued)
+  require passes_check(issued) and heard.size == code_size
   require left + 1 < code_size and issued[left] != issued[left + 1]
   require heard[left] == issued[left + 1] and heard[left + 1] == issued[left]
   require every at in 0..code_size { at == left or at == left + 1 or heard[at] == issued[at] }
@@ -63,7 +63,7 @@ pub proof fn swap_and_wrong_character_fail(
   left: Position,
   wrong: Position,
 ) {
-  require passes_check(issued)
+  require passes_check(issued) and heard.size == code_size
   require left + 1 < code_size and not (left <= wrong <= left + 1) and heard[wrong] != issued[wrong]
   require heard[left] == issued[left + 1] and heard[left + 1] == issued[left]
   require every at in 0..code_size {
@@ -78,7 +78,7 @@ pub proof fn swap_and_wrong_character_fail(
 }
 
 pub proof fn two_swaps_fail(issued: Code, heard: Heard, i: Position, j: Position) {
-  require passes_check(issued)
+  require passes_check(issued) and heard.size == code_size
   require i + 1 < j and j + 1 < code_size and heard[i] != issued[i]
   require heard[i] == issued[i + 1] and heard[i + 1] == issued[i]
   require heard[j] == issued[j + 1] and heard[j + 1] == issued[j]
