@@ -57,7 +57,9 @@ pub fn decode(characters: [u8]) -> Order? {
   Order { date, warehouse, sequence: join(d, e, f) }
 }
 
-pub fn passes_check(characters: [u8]) -> Bool {
+// This runs on every line of a list. It and `digits_of` are inline so that a Code's size isn't
+// tested each time.
+pub inline fn passes_check(characters: [u8]) -> Bool {
   claim if result {
     characters.size == code_size
       and every character in characters { alphabet.characters.bytes.has(character) }
@@ -84,7 +86,7 @@ fn characters_of(digits: Digits) -> Code {
   code
 }
 
-fn digits_of(characters: [u8]) -> Digits? {
+inline fn digits_of(characters: [u8]) -> Digits? {
   claim if result is some(digits) {
     characters.size == code_size
       and every at in 0..code_size { digit_of(characters[at]) == digits[at] }

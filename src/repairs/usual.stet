@@ -26,20 +26,20 @@ pub fn usual_guesses_for(heard: Heard, store: Store) -> List<Guess> {
   claim covers_single_slips(result, heard, store)
   claim is_ranked(result)
 
+  // A candidate starts as a copy of what was heard, so eight or ten characters have none.
+  start = codes.as_code(heard) else return []
   ranked(
-    usual_candidates(heard)
+    usual_candidates(start)
       .filter_map(code => guess_of(code, try slips.usual_between(heard, code), heard, store))
   )
 }
 
-// Each candidate starts as a copy of what was heard, so eight or ten characters have none. A swap
-// of M and N is also two confusable characters, so a Set removes the repeats.
-fn usual_candidates(heard: Heard) -> List<Code> {
+// A swap of M and N is also two confusable characters, so a Set removes the repeats.
+fn usual_candidates(start: Code) -> List<Code> {
   claim every real: Code {
-    if slips.is_one_slip(heard, real) and codes.passes_check(real) { result.has(real) }
+    if slips.is_one_slip(start, real) and codes.passes_check(real) { result.has(real) }
   }
 
-  start = codes.as_code(heard) else return []
   near = with_one_replaced(start) + with_neighbors_swapped(start) + with_two_confused(start)
   Set.of(near.filter(code => codes.passes_check(code))).keys()
 }
