@@ -4,7 +4,11 @@ import ./codes { Code }
 // An order that has no note has an empty one here.
 pub type OrderList { notes_by_code: Map<Code, Text> }
 
-pub fn OrderList.has(self, code: Code) -> Bool { @notes_by_code.has(code) }
+pub fn OrderList.has(self, code: Code) -> Bool {
+  claim result == (@notes_by_code.get(code) is not none)  // Claims on listed orders rely on this.
+
+  @notes_by_code.has(code)
+}
 
 pub fn OrderList.codes(self) -> List<Code> {
   claim every code: Code { result.has(code) == @has(code) }
