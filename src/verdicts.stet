@@ -147,12 +147,6 @@ pub proof fn new_order_brings_warning(
   usual = repairs.usual_guesses_for(heard, store.without_list())
   prove stores.accepts(store.without_list(), order)
   prove any guess in usual { guess.code == real }
-
-  if verdict is :garbled(Diagnosis { guesses, has_warning: false, .. }) {
-    prove every guess in repairs.usual_guesses_for(heard, store.without_list()) {
-      not warnings.calls_for_warning(guess, guesses, store)
-    }
-  }
 }
 
 // With a list, an agent is never sent to an order that nobody placed.

@@ -46,6 +46,7 @@ pub proof fn heading_shows_one_code(label: [u8], heard: Heard, rest: [u8]) {
   if heard.size == codes.code_size {
     whole_heading_shows_one_code(label, heard, rest)
   } else {
+    // Any other size is written with no dashes, so it shows no code.
     line_shows_no_code(heard, label + heard + ": " + rest)
   }
 }
